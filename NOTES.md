@@ -1,0 +1,19 @@
+# Notes
+
+## Open questions
+SPEC.md is a short brief. Each of these is what the program does until the owner says otherwise.
+
+- **Does overhead count toward "what it cost"?** No. The claims for an expense's own cost never pass its amount, and the grant's overhead is claimed on top. Overhead doesn't use up a budget line either.
+- **May a donor disallow part of a line?** No. A line is accepted or disallowed whole.
+- **Is there a last day for claiming?** No. A grant's dates limit the day of the spending, so a cost from inside them can still be proposed and claimed after the grant has ended.
+- **May a rejected cost go to another grant of the same donor?** Yes. Only the grant that disallowed it is ruled out.
+- **Are any grants in another currency?** No. Every amount is in Jordanian dinars, to the fils.
+
+## Rules that must always hold
+1. The live claims for an expense never add up to more than it cost. A claim's line is live unless it has been disallowed.
+2. No cost goes to a grant whose dates, location or category exclude it.
+3. Disallowing a cost also reverses the overhead claimed on it.
+4. No budget line is charged more than the donor put in it.
+5. The service proposes the grant that ends soonest first, and offers a rejected cost to the other eligible grants, never to the one that rejected it.
+6. A grant's claims are numbered 1, 2, 3 with no gap or repeat, and what was claimed is never rewritten.
+7. Only a grant's own donor decides on its claims, and no donor sees another's.
