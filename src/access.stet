@@ -1,0 +1,67 @@
+// Who is calling, and which rows they may reach. A statement takes each table from one of these
+// functions, so a handler can't reach more than its caller may.
+
+import error
+import json { Json }
+import keys
+import sql { Row }
+import server/auth
+import server/http { SignedIn }
+import server/tables
+import server/verbs
+
+// ## Callers
+
+// The library knows a role by its position here. Roles aren't ranks: each has its own jobs.
+pub type Role = program | finance | director | admin
+pub Role is Json
+pub Role is Row
+
+// The first migration adds this account, which is an admin.
+const admin_id: Str = "1"
+
+data TokenOwner is Row { id: Int, role: Role }
+
+// The admin's token is a setting. Every other is stored, as its hash.
+pub fn sign_in(request: http.SignInRequest, admin_token: keys.Key) -> auth.SignIn<Text> {
+  proof = auth.verify_key("ADMIN_TOKEN", request.bearer(), admin_token) catch e {
+    return auth.key_unavailable(e)
+  }
+
+  if proof is not none {
+    return auth.by_proof_lookup(proof, _ => :found(copy admin_id, Int(Role.admin)))
+  }
+
+  auth.by_hash(request.bearer(), hash => {
+    owner = Accounts.whole().find_by_token<TokenOwner>("token_hash", hash) else return :unknown
+    :found("{owner.id}", Int(owner.role))
+  })
+}
+
+// The roles that may do one job.
+pub trait Job { const roles: List<Role> }
+
+pub type ManageAccounts {}
+pub ManageAccounts is Job { roles = [:admin] }
+
+// A handler's first parameter: someone whose role may do the job J. Anyone else gets 403.
+pub check May<J: Job> { pub readonly account_id: Int, pub readonly role: Role }
+
+pub May<J: Job> is verbs.Caller<Text> {
+  checks = Role.all.filter(role => not J.roles.has(role)).map(role => role.name)
+
+  fn admit(take by: SignedIn<Text>, _given: (), edit _tx: verbs.NoDatabase) -> May<J> {
+    role = Role.all[by.role]
+    if not J.roles.has(role) { fail error.forbidden("Your role may not do that.") }
+    May<J> { account_id: by.id.to_int() else panic("sign_in gives a row's id"), role }
+  }
+}
+
+// ## Tables
+
+pub type Table<T> = sql.Writable<T, sql.Everyone>
+
+pub type Accounts {}
+Accounts is tables.Shared { name = "account" }
+
+pub fn accounts(_: May<ManageAccounts>) -> Table<Accounts> { Accounts.rows() }
