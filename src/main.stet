@@ -1,6 +1,7 @@
 // A relief office's claims on its donors' grants, as an HTTP service on Postgres. Any number of
 // copies can share the database. database.stet has the tables, and access.stet says who may do
 // what. NOTES.md lists what must always hold, and README.md says what checks each of those rules.
+
 import cores
 import keys
 import settings
