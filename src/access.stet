@@ -7,13 +7,14 @@ import keys
 import sql { Row }
 import server/auth
 import server/http { SignedIn }
+import server/row_ids
 import server/tables
 import server/verbs
 
 // ## Callers
 
 // The library knows a role by its position here. Roles aren't ranks: each has its own jobs.
-pub type Role = program | finance | director | admin
+pub type Role = program | finance | director | admin | donor
 pub Role is Json
 pub Role is Row
 
@@ -44,6 +45,9 @@ pub trait Job { const roles: List<Role> }
 pub type ManageAccounts {}
 pub ManageAccounts is Job { roles = [:admin] }
 
+pub type ListDonors {}
+pub ListDonors is Job { roles = [:program, :finance, :director, :admin] }
+
 // A handler's first parameter: someone whose role may do the job J. Anyone else gets 403.
 pub check May<J: Job> { pub readonly account_id: Int, pub readonly role: Role }
 
@@ -64,4 +68,25 @@ pub type Table<T> = sql.Writable<T, sql.Everyone>
 pub type Accounts {}
 Accounts is tables.Shared { name = "account" }
 
+pub type Donors {}
+Donors is tables.Shared { name = "donor" }
+
+// A line like this allows an `Id<Donors>`, which a change's reply needs if it has a row's text.
+pub Donors is row_ids.Table {
+  Key = Int
+  fn column() -> row_ids.Column { Donors.whole().ids_in("id") }
+}
+
+// ## Who reaches which rows
+
 pub fn accounts(_: May<ManageAccounts>) -> Table<Accounts> { Accounts.rows() }
+
+// All of the office's records, whichever donor they're about.
+pub check Books {}
+
+pub fn May.books<J: Job>(self) -> Books {
+  if @role == :donor { fail error.forbidden("A donor may not do that.") }
+  Books {}
+}
+
+pub fn Books.donors(self) -> Table<Donors> { Donors.rows() }

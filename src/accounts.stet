@@ -1,30 +1,45 @@
 // An admin adds accounts, and hands out their tokens.
+import error
 import json { Json }
 import sql { Row }
 import server/auth
-import server/db { Tx }
+import server/db { Page, Tx }
 import server/http { Created }
 import server/row
 import server/verbs { Verbs }
 import ./access { ManageAccounts, May, Role }
+import ./donors
+import ./fields { Name, Paging }
 
 pub fn add_routes(edit router: http.Router<Text>) {
   router.change("POST /accounts", add_account)
+  router.read("GET /accounts", list_accounts)
 
   // A token is never stored, so a retry can't be sent the same one. It gets a new one.
   router.change("POST /accounts/:id/token", replace_token, key: :ignored)
   router.change("DELETE /accounts/:id/token", revoke_token)
 }
 
-type Name = Text where 1 <= it.char_count() <= 200
-
-data NewAccount is Json { name: Name, role: Role }
+data NewAccount is Json { name: Name, role: Role, donor_id: Int? }
 data Added is Json, Row { id: Int }
 
 fn add_account(admin: May<ManageAccounts>, edit tx: Tx, new: NewAccount) -> Created<Added> {
+  error.check(
+    (new.role == :donor) == (new.donor_id is not none),
+    "A donor's account needs a donor_id, and no other may have one.",
+  )
+  if new.donor_id is some(id) { donors.check_id(edit tx, admin.books(), id) }
+
   Created(row.required(tx.execute_one<Added>("""
-    insert into {access.accounts(admin)} (name, role) values ({new.name}, {new.role}) returning *
+    insert into {access.accounts(admin)} (name, role, donor_id)
+    values ({new.name}, {new.role}, {new.donor_id}) returning *
     """)))
+}
+
+data Account is Json, Row { id: Int, name: Text, role: Role, donor_id: Int? }
+
+fn list_accounts(admin: May<ManageAccounts>, paging: Paging) -> Page<Account> {
+  db.page<Account>(access.accounts(admin), "id", paging.page())
 }
 
 // The account's last token stops working.

@@ -22,5 +22,14 @@ pub Migrations is db.Schema {
         insert into account (name, role) values ('admin', 'admin')
         """,
     ),
+    db.step(
+      "create_donor",
+      """
+        create table donor (id bigserial primary key, name text not null unique);
+        alter table account
+          add column donor_id bigint references donor,
+          add constraint only_donors_have_one check ((role = 'donor') = (donor_id is not null))
+        """,
+    ),
   ]
 }

@@ -19,8 +19,19 @@ pub fn with_token(name: Str, token: Str) -> TestClient {
 
 pub fn admin() -> TestClient { with_token("admin", admin_token) }
 
-pub fn add_person(role: Str) -> TestClient {
-  body = json.object().put("name", role).put("role", role).finish()
+fn add_account(name: Str, body: Str) -> TestClient {
   id = admin().post("/accounts", body).int_at("id")
-  with_token(role, admin().post("/accounts/{id}/token", "").text_at("token"))
+  with_token(name, admin().post("/accounts/{id}/token", "").text_at("token"))
+}
+
+pub fn add_person(role: Str) -> TestClient {
+  add_account(role, json.object().put("name", role).put("role", role).finish())
+}
+
+pub data Donor { id: Int, client: TestClient }
+
+pub fn new_donor(name: Str) -> Donor {
+  id = admin().post("/donors", json.object().put("name", name).finish()).int_at("id")
+  body = json.object().put("name", name).put("role", "donor").put("donor_id", id).finish()
+  Donor { id, client: add_account(name, body) }
 }
