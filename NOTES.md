@@ -17,3 +17,8 @@ SPEC.md is a short brief. Each of these is what the program does until the owner
 5. The service proposes the grant that ends soonest first, and offers a rejected cost to the other eligible grants, never to the one that rejected it.
 6. A grant's claims are numbered 1, 2, 3 with no gap or repeat, and what was claimed is never rewritten.
 7. Only a grant's own donor decides on its claims, and no donor sees another's.
+
+## Other rules
+- A grant's first and last days are both inside it.
+- A grant's locations are matched exactly. One place doesn't contain another, so a grant for a governorate lists each of its sites.
+- Two donors can't share a name, and nor can two grants of one donor.

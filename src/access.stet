@@ -48,6 +48,12 @@ pub ManageAccounts is Job { roles = [:admin] }
 pub type ListDonors {}
 pub ListDonors is Job { roles = [:program, :finance, :director, :admin] }
 
+pub type ReadBooks {}
+pub ReadBooks is Job { roles = [:program, :finance, :director] }
+
+pub type ManageMoney {}
+pub ManageMoney is Job { roles = [:finance] }
+
 // A handler's first parameter: someone whose role may do the job J. Anyone else gets 403.
 pub check May<J: Job> { pub readonly account_id: Int, pub readonly role: Role }
 
@@ -77,6 +83,30 @@ pub Donors is row_ids.Table {
   fn column() -> row_ids.Column { Donors.whole().ids_in("id") }
 }
 
+pub type Grants {}
+
+Grants is tables.Shared {
+  name = "donor_grant"
+  fixed = ["donor_id"]
+}
+
+pub Grants is row_ids.Table {
+  Key = Int
+  fn column() -> row_ids.Column { Grants.whole().ids_in("id") }
+}
+
+pub type BudgetLines {}
+
+BudgetLines is tables.Shared {
+  name = "budget_line"
+  fixed = ["grant_id", "category"]
+}
+
+pub BudgetLines is row_ids.Table {
+  Key = Int
+  fn column() -> row_ids.Column { BudgetLines.whole().ids_in("id") }
+}
+
 // ## Who reaches which rows
 
 pub fn accounts(_: May<ManageAccounts>) -> Table<Accounts> { Accounts.rows() }
@@ -90,3 +120,5 @@ pub fn May.books<J: Job>(self) -> Books {
 }
 
 pub fn Books.donors(self) -> Table<Donors> { Donors.rows() }
+pub fn Books.grants(self) -> Table<Grants> { Grants.rows() }
+pub fn Books.budget_lines(self) -> Table<BudgetLines> { BudgetLines.rows() }

@@ -31,5 +31,26 @@ pub Migrations is db.Schema {
           add constraint only_donors_have_one check ((role = 'donor') = (donor_id is not null))
         """,
     ),
+    // `grant` is a keyword in SQL.
+    db.step(
+      "create_grant",
+      """
+        create table donor_grant (
+          id bigserial primary key,
+          donor_id bigint not null references donor,
+          name text not null,
+          starts_on date not null,
+          ends_on date not null check (starts_on <= ends_on),
+          locations text[] not null,
+          overhead_percent numeric(5, 2) not null check (overhead_percent between 0 and 100),
+          unique (donor_id, name));
+        create table budget_line (
+          id bigserial primary key,
+          grant_id bigint not null references donor_grant,
+          category text not null,
+          budget numeric(13, 3) not null check (budget >= 0),
+          unique (grant_id, category))
+        """,
+    ),
   ]
 }

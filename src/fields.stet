@@ -4,5 +4,12 @@ import server/owned
 pub type Name = Text
   where not it.is_blank() and it.char_count() <= 200, "must have 1 to 200 characters"
 
+// A location or a category. Grants and expenses are matched by these, so each has one spelling.
+pub type Code = Text where is_code(it), "must be 1 to 64 lower-case letters, digits or hyphens"
+
+fn is_code(text: Str) -> Bool {
+  1 <= text.size <= 64 and text.bytes.all(c => c is 'a'..='z' | '0'..='9' | '-')
+}
+
 // A list's `after` and `limit`, from the query string.
 pub type Paging = owned.Wanted<200>

@@ -12,11 +12,13 @@ import server/http
 import ./access
 import ./accounts
 import ./database
+import ./grants
 import ./donors
 
 fn add_routes(edit router: http.Router<Text>) {
   accounts.add_routes(edit router)
   donors.add_routes(edit router)
+  grants.add_routes(edit router)
   router.health("/healthz", () => true)
 }
 

@@ -7,7 +7,7 @@ pub type Jod = Decimal(3)
 pub type Amount = Jod where 0 <= it <= 1_000_000_000
 pub type Price = Amount where it > 0
 
-type Hundredths = Decimal(2)
+pub type Hundredths = Decimal(2)
 pub type Percent = Hundredths where 0 <= it <= 100
 
 pub fn overhead_on(cost: Amount, rate: Percent) -> Amount {

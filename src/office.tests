@@ -1,11 +1,12 @@
 // What the scenes share. A scene runs the real server beside an empty database, on a simulated
 // network and a clock that starts on 2027-03-01.
-import json
+import json { Json }
 import server/db { Schema }
-import server/scenarios { TestClient, as_user }
+import server/scenarios { Reply, TestClient, as_user }
 import server/test_db
 import ./database
 import ./main
+import ./money { Jod }
 
 const admin_token: Str = "the admin's token for tests"
 
@@ -35,3 +36,36 @@ pub fn new_donor(name: Str) -> Donor {
   body = json.object().put("name", name).put("role", "donor").put("donor_id", id).finish()
   Donor { id, client: add_account(name, body) }
 }
+
+pub data Office { program: TestClient, finance: TestClient, director: TestClient, north: Donor }
+
+// Runs a scene with one person in each role, and a donor called North.
+pub fn with_office(scene: fn(Office)) {
+  with_server(() => {
+    scene(Office {
+      program: add_person("program"),
+      finance: add_person("finance"),
+      director: add_person("director"),
+      north: new_donor("North"),
+    })
+  })
+}
+
+// A grant of North's, for water in two camps. Its fields allow more than the server does.
+pub data Terms is Json {
+  name: Text,
+  donor_id: Int = 1,
+  starts_on: Text = "2027-01-01",
+  ends_on: Text = "2027-12-31",
+  locations: List<Text> = ["zaatari", "azraq"],
+  overhead_percent: Jod = 7,
+  budget: Map<Text, Jod> = water(1000),
+}
+
+pub fn water(budget: Jod) -> Map<Text, Jod> { Map.of_pairs([("water", budget)]) }
+
+pub fn Office.post_grant(self, terms: Terms) -> Reply {
+  @finance.post("/grants", json.encode(terms))
+}
+
+pub fn Office.add_grant(self, terms: Terms) -> Int { @post_grant(terms).int_at("id") }

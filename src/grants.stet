@@ -1,0 +1,91 @@
+// Grants, with their terms and budget lines.
+import error
+import format
+import json { Json }
+import sql { Row }
+import time { Date }
+import server/db { Page, Tx }
+import server/http { Created }
+import server/row_ids { Id }
+import server/verbs { Verbs }
+import ./access { Books, BudgetLines, Grants, ManageMoney, May, ReadBooks }
+import ./donors
+import ./fields { Code, Name, Paging }
+import ./money { Amount, Percent }
+
+pub fn add_routes(edit router: http.Router<Text>) {
+  router.change("POST /grants", add_grant)
+  router.read("GET /grants", list_grants)
+  router.query("GET /grants/:id", show_grant)
+}
+
+pub data Grant is Json, Row {
+  id: Id<Grants>,
+  donor_id: Int,
+  name: Text,
+  starts_on: Date,
+  ends_on: Date,
+  locations: List<Text>,
+  overhead_percent: Percent,
+}
+
+data BudgetLine is Json, Row { id: Id<BudgetLines>, category: Text, budget: Amount }
+data GrantView is Json { grant: format.Flat<Grant>, budget_lines: List<BudgetLine> }
+
+// Fails with 404 if there's none.
+pub fn find(edit tx: Tx, books: Books, id: Int) -> Grant {
+  error.found(tx.find<Grant>(books.grants(), id))
+}
+
+fn view(edit tx: Tx, books: Books, grant: Grant) -> GrantView {
+  budget_lines = tx.all<BudgetLine>(
+    "select * from {books.budget_lines()} where grant_id = {grant.id} order by category"
+  )
+  GrantView { grant: format.Flat(grant), budget_lines }
+}
+
+fn show_grant(caller: May<ReadBooks>, edit tx: Tx, id: Int) -> GrantView {
+  view(edit tx, caller.books(), find(edit tx, caller.books(), id))
+}
+
+fn list_grants(caller: May<ReadBooks>, paging: Paging) -> Page<Grant> {
+  db.page<Grant>(caller.books().grants(), "id", paging.page())
+}
+
+type Locations = List<Code> where not it.is_empty(), "must name a place"
+
+// The budget of each category.
+type Budget = Map<Code, Amount> where not it.is_empty(), "must have a category"
+
+data NewGrant is Json {
+  donor_id: Int,
+  name: Name,
+  starts_on: Date,
+  ends_on: Date,
+  locations: Locations,
+  overhead_percent: Percent,
+  budget: Budget,
+}
+
+fn add_grant(finance: May<ManageMoney>, edit tx: Tx, new: NewGrant) -> Created<GrantView> {
+  books = finance.books()
+  error.check(new.starts_on <= new.ends_on, "A grant can't end before it starts.")
+  donors.check_id(edit tx, books, new.donor_id)
+
+  grant = tx.execute_one<Grant>("""
+    insert into {books.grants()} (donor_id, name, starts_on, ends_on, locations, overhead_percent)
+    values ({new.donor_id}, {new.name}, {new.starts_on}, {new.ends_on}, {new.locations}::text[],
+      {new.overhead_percent})
+    on conflict (donor_id, name) do nothing returning *
+    """)
+    else fail error.conflict("That donor already has a grant of that name.", "name_taken")
+
+  for category, budget in new.budget {
+    tx.execute("""
+      insert into {books.budget_lines()} (grant_id, category, budget)
+      values ({grant.id}, {category}, {budget})
+      """)
+  }
+
+  Created(view(edit tx, books, grant))
+}
