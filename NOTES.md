@@ -22,3 +22,4 @@ SPEC.md is a short brief. Each of these is what the program does until the owner
 - A grant's first and last days are both inside it.
 - A grant's locations are matched exactly. One place doesn't contain another, so a grant for a governorate lists each of its sites.
 - Two donors can't share a name, and nor can two grants of one donor.
+- "Today" is the date in Jordan, and an expense can't be dated after it.

@@ -54,6 +54,9 @@ pub ReadBooks is Job { roles = [:program, :finance, :director] }
 pub type ManageMoney {}
 pub ManageMoney is Job { roles = [:finance] }
 
+pub type EnterExpenses {}
+pub EnterExpenses is Job { roles = [:program] }
+
 // A handler's first parameter: someone whose role may do the job J. Anyone else gets 403.
 pub check May<J: Job> { pub readonly account_id: Int, pub readonly role: Role }
 
@@ -107,6 +110,14 @@ pub BudgetLines is row_ids.Table {
   fn column() -> row_ids.Column { BudgetLines.whole().ids_in("id") }
 }
 
+pub type Expenses {}
+Expenses is tables.Shared { name = "expense" }
+
+pub Expenses is row_ids.Table {
+  Key = Int
+  fn column() -> row_ids.Column { Expenses.whole().ids_in("id") }
+}
+
 // ## Who reaches which rows
 
 pub fn accounts(_: May<ManageAccounts>) -> Table<Accounts> { Accounts.rows() }
@@ -122,3 +133,4 @@ pub fn May.books<J: Job>(self) -> Books {
 pub fn Books.donors(self) -> Table<Donors> { Donors.rows() }
 pub fn Books.grants(self) -> Table<Grants> { Grants.rows() }
 pub fn Books.budget_lines(self) -> Table<BudgetLines> { BudgetLines.rows() }
+pub fn Books.expenses(self) -> Table<Expenses> { Expenses.rows() }

@@ -52,5 +52,19 @@ pub Migrations is db.Schema {
           unique (grant_id, category))
         """,
     ),
+    db.step(
+      "create_expense",
+      """
+        create table expense (
+          id bigserial primary key,
+          spent_on date not null,
+          location text not null,
+          category text not null,
+          amount numeric(13, 3) not null check (amount > 0),
+          description text not null,
+          entered_by bigint not null references account,
+          entered_at timestamptz not null default now())
+        """,
+    ),
   ]
 }

@@ -4,6 +4,9 @@ import server/owned
 pub type Name = Text
   where not it.is_blank() and it.char_count() <= 200, "must have 1 to 200 characters"
 
+pub type Remark = Text
+  where not it.is_blank() and it.char_count() <= 2000, "must have 1 to 2000 characters"
+
 // A location or a category. Grants and expenses are matched by these, so each has one spelling.
 pub type Code = Text where is_code(it), "must be 1 to 64 lower-case letters, digits or hyphens"
 

@@ -12,6 +12,7 @@ import server/http
 import ./access
 import ./accounts
 import ./database
+import ./expenses
 import ./grants
 import ./donors
 
@@ -19,6 +20,7 @@ fn add_routes(edit router: http.Router<Text>) {
   accounts.add_routes(edit router)
   donors.add_routes(edit router)
   grants.add_routes(edit router)
+  expenses.add_routes(edit router)
   router.health("/healthz", () => true)
 }
 

@@ -69,3 +69,17 @@ pub fn Office.post_grant(self, terms: Terms) -> Reply {
 }
 
 pub fn Office.add_grant(self, terms: Terms) -> Int { @post_grant(terms).int_at("id") }
+
+pub data Receipt is Json {
+  amount: Jod,
+  spent_on: Text = "2027-02-15",
+  location: Text = "azraq",
+  category: Text = "water",
+  description: Text = "Water trucking",
+}
+
+pub fn Office.enter(self, receipt: Receipt) -> Reply {
+  @program.post("/expenses", json.encode(receipt))
+}
+
+pub fn Office.spend(self, amount: Jod) -> Int { @enter(Receipt { amount }).int_at("id") }

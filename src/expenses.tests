@@ -1,0 +1,54 @@
+import server/scenarios { move_clock }
+import ./office { Receipt, with_office }
+
+with scenarios
+
+test "program staff enter an expense, and the office can read it" {
+  with_office(team => {
+    id = team.enter(Receipt { amount: 12.345, description: "نقل المياه" }).int_at("id")
+    expense = team.finance.get("/expenses/{id}")
+    expect expense.json_at("amount") == "12.345" and expense.int_at("entered_by") == 2
+    expect expense.text_at("description") == "نقل المياه"
+    expect team.director.get("/expenses").int_at("items.0.id") == id
+    expect team.director.get("/expenses/99").status() == 404
+  })
+}
+
+test "an expense that makes no sense is refused" {
+  with_office(team => {
+    for receipt in [
+      Receipt { amount: 0 },
+      Receipt { amount: -5 },
+      Receipt { amount: 1_000_000_000.001 },
+      Receipt { amount: 5, category: "Water" },
+      Receipt { amount: 5, description: "" },
+      Receipt { amount: 5, spent_on: "9999-12-31" },
+    ] {
+      expect team.enter(receipt).status() == 400
+    }
+
+    too_fine = json.encode(Receipt { amount: 5 }).replace("5.000", "5.0001")
+    expect team.program.post("/expenses", too_fine).status() == 400
+  })
+}
+
+// The clock starts just after 09:00 UTC, which is noon in Jordan.
+test "tomorrow's expense can be entered from midnight in Jordan" {
+  with_office(team => {
+    receipt = Receipt { amount: 5, spent_on: "2027-03-02" }
+    move_clock(11h + 55m)
+    expect team.enter(receipt).status() == 400
+    move_clock(5m)
+    expect team.enter(receipt).status() == 201
+  })
+}
+
+test "a retry doesn't enter an expense twice, even if a reply is lost" {
+  with_office(team => {
+    staff = team.program.with_header("idempotency-key", "voucher 17")
+    body = json.encode(Receipt { amount: 5 })
+    _ = simulate(only: [:lost_reply], () => staff.post("/expenses", body))
+    expect staff.post("/expenses", body).status() == 201
+    expect team.finance.get("/expenses").int_at("items.size") == 1
+  })
+}
