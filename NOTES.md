@@ -23,3 +23,6 @@ SPEC.md is a short brief. Each of these is what the program does until the owner
 - A grant's locations are matched exactly. One place doesn't contain another, so a grant for a governorate lists each of its sites.
 - Two donors can't share a name, and nor can two grants of one donor.
 - "Today" is the date in Jordan, and an expense can't be dated after it.
+- A proposal holds its money in the budget line, so expenses get a line's money in the order that they're entered.
+- Of two grants that end on the same day, the one that was recorded first is used first.
+- An expense that no grant can take is still recorded, as unfunded.

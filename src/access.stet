@@ -118,6 +118,18 @@ pub Expenses is row_ids.Table {
   fn column() -> row_ids.Column { Expenses.whole().ids_in("id") }
 }
 
+pub type Shares {}
+
+Shares is tables.Shared {
+  name = "share"
+  fixed = ["expense_id", "grant_id", "budget_line_id"]
+}
+
+pub Shares is row_ids.Table {
+  Key = Int
+  fn column() -> row_ids.Column { Shares.whole().ids_in("id") }
+}
+
 // ## Who reaches which rows
 
 pub fn accounts(_: May<ManageAccounts>) -> Table<Accounts> { Accounts.rows() }
@@ -134,3 +146,4 @@ pub fn Books.donors(self) -> Table<Donors> { Donors.rows() }
 pub fn Books.grants(self) -> Table<Grants> { Grants.rows() }
 pub fn Books.budget_lines(self) -> Table<BudgetLines> { BudgetLines.rows() }
 pub fn Books.expenses(self) -> Table<Expenses> { Expenses.rows() }
+pub fn Books.shares(self) -> Table<Shares> { Shares.rows() }

@@ -1,5 +1,6 @@
 // The tables, and the rules that the database keeps whichever route writes to them.
 import server/db
+import server/db_rules
 import server/idempotency_sql
 
 pub type Migrations {}
@@ -64,6 +65,55 @@ pub Migrations is db.Schema {
           description text not null,
           entered_by bigint not null references account,
           entered_at timestamptz not null default now())
+        """,
+    ),
+    db.step(
+      "create_share",
+      """
+        alter table budget_line add unique (id, grant_id);
+        create table share (
+          id bigserial primary key,
+          expense_id bigint not null references expense,
+          grant_id bigint not null,
+          budget_line_id bigint not null,
+          amount numeric(13, 3) not null check (amount > 0),
+          status text not null
+            check (status in ('proposed', 'submitted', 'accepted', 'disallowed')),
+          foreign key (budget_line_id, grant_id) references budget_line (id, grant_id));
+        create index share_by_expense on share (expense_id);
+        create index share_by_budget_line on share (budget_line_id);
+        create index share_by_grant on share (grant_id, status, id)
+        """,
+    ),
+    db_rules.always(
+      "expense_is_claimed_once",
+      "expense",
+      """
+        amount >= (
+          select coalesce(sum(amount), 0) from share
+          where expense_id = expense.id and status <> 'disallowed')
+        """,
+    ),
+    db_rules.always(
+      "budget_line_is_not_overspent",
+      "budget_line",
+      """
+        budget >= (
+          select coalesce(sum(amount), 0) from share
+          where budget_line_id = budget_line.id and status <> 'disallowed')
+        """,
+    ),
+    db_rules.always(
+      "share_is_eligible",
+      "share",
+      """
+        status = 'disallowed' or exists (
+          select 1 from expense, donor_grant, budget_line
+          where expense.id = share.expense_id and donor_grant.id = share.grant_id
+            and budget_line.id = share.budget_line_id
+            and expense.spent_on between donor_grant.starts_on and donor_grant.ends_on
+            and expense.location = any (donor_grant.locations)
+            and expense.category = budget_line.category)
         """,
     ),
   ]

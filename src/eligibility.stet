@@ -1,4 +1,5 @@
 // Which budget lines may pay for a cost.
+import sql
 import time { Date }
 import ./money { Amount }
 
@@ -16,6 +17,8 @@ pub data Source {
   room: Amount,          // What's left of the line, after what's proposed and what's claimed.
   has_disallowed: Bool,  // Whether this grant has disallowed any of the expense.
 }
+
+pub Source is sql.Row
 
 pub type Exclusion = outside_dates | other_location | other_category | already_disallowed
 

@@ -1,5 +1,6 @@
 // What the office has spent.
 import error
+import format
 import json { Json }
 import sql { Row }
 import time { Date }
@@ -9,9 +10,12 @@ import server/row
 import server/row_ids { Id }
 import server/verbs { Verbs }
 import ./access { Books, EnterExpenses, Expenses, May, ReadBooks }
+import ./balances { ExpenseBalance }
 import ./calendar
+import ./eligibility { Cost }
 import ./fields { Code, Paging, Remark }
 import ./money { Price }
+import ./shares { Share }
 
 pub fn add_routes(edit router: http.Router<Text>) {
   router.change("POST /expenses", enter_expense)
@@ -29,17 +33,28 @@ pub data Expense is Json, Row {
   entered_by: Int,
 }
 
+pub fn Expense.cost(self) -> Cost {
+  Cost { spent_on: @spent_on, location: @location, category: @category }
+}
+
 // Fails with 404 if there's none.
 pub fn find(edit tx: Tx, books: Books, id: Int) -> Expense {
   error.found(tx.find<Expense>(books.expenses(), id))
 }
 
-fn show_expense(caller: May<ReadBooks>, edit tx: Tx, id: Int) -> Expense {
-  find(edit tx, caller.books(), id)
+pub data ExpenseView is Json { balance: format.Flat<ExpenseBalance>, shares: List<Share> }
+
+pub fn view(edit tx: Tx, books: Books, expense: Expense) -> ExpenseView {
+  balance = row.required(tx.find<ExpenseBalance>(balances.of_expenses(books), expense.id))
+  ExpenseView { balance: format.Flat(balance), shares: shares.of_expense(edit tx, books, expense) }
 }
 
-fn list_expenses(caller: May<ReadBooks>, paging: Paging) -> Page<Expense> {
-  db.page<Expense>(caller.books().expenses(), "id", paging.page())
+fn show_expense(caller: May<ReadBooks>, edit tx: Tx, id: Int) -> ExpenseView {
+  view(edit tx, caller.books(), find(edit tx, caller.books(), id))
+}
+
+fn list_expenses(caller: May<ReadBooks>, paging: Paging) -> Page<ExpenseBalance> {
+  db.page<ExpenseBalance>(balances.of_expenses(caller.books()), "id", paging.page())
 }
 
 data NewExpense is Json {
@@ -50,14 +65,17 @@ data NewExpense is Json {
   description: Remark,
 }
 
-fn enter_expense(staff: May<EnterExpenses>, edit tx: Tx, new: NewExpense) -> Created<Expense> {
+fn enter_expense(staff: May<EnterExpenses>, edit tx: Tx, new: NewExpense) -> Created<ExpenseView> {
   books = staff.books()
   error.check(new.spent_on <= calendar.today(), "An expense can't be dated after today.")
 
-  Created(row.required(tx.execute_one<Expense>("""
+  expense = row.required(tx.execute_one<Expense>("""
     insert into {books.expenses()} (spent_on, location, category, amount, description, entered_by)
     values ({new.spent_on}, {new.location}, {new.category}, {new.amount}, {new.description},
       {staff.account_id})
     returning *
-    """)))
+    """))
+
+  shares.propose(edit tx, books, expense, expense.amount)
+  Created(view(edit tx, books, expense))
 }

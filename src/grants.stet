@@ -8,7 +8,8 @@ import server/db { Page, Tx }
 import server/http { Created }
 import server/row_ids { Id }
 import server/verbs { Verbs }
-import ./access { Books, BudgetLines, Grants, ManageMoney, May, ReadBooks }
+import ./access { Books, Grants, ManageMoney, May, ReadBooks }
+import ./balances { LineBalance }
 import ./donors
 import ./fields { Code, Name, Paging }
 import ./money { Amount, Percent }
@@ -29,8 +30,7 @@ pub data Grant is Json, Row {
   overhead_percent: Percent,
 }
 
-data BudgetLine is Json, Row { id: Id<BudgetLines>, category: Text, budget: Amount }
-data GrantView is Json { grant: format.Flat<Grant>, budget_lines: List<BudgetLine> }
+data GrantView is Json { grant: format.Flat<Grant>, budget_lines: List<LineBalance> }
 
 // Fails with 404 if there's none.
 pub fn find(edit tx: Tx, books: Books, id: Int) -> Grant {
@@ -38,9 +38,10 @@ pub fn find(edit tx: Tx, books: Books, id: Int) -> Grant {
 }
 
 fn view(edit tx: Tx, books: Books, grant: Grant) -> GrantView {
-  budget_lines = tx.all<BudgetLine>(
-    "select * from {books.budget_lines()} where grant_id = {grant.id} order by category"
-  )
+  budget_lines = tx.all<LineBalance>("""
+    select * from {balances.of_budget_lines(books)} line
+    where grant_id = {grant.id} order by category
+    """)
   GrantView { grant: format.Flat(grant), budget_lines }
 }
 

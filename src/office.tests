@@ -83,3 +83,18 @@ pub fn Office.enter(self, receipt: Receipt) -> Reply {
 }
 
 pub fn Office.spend(self, amount: Jod) -> Int { @enter(Receipt { amount }).int_at("id") }
+
+// An expense's shares in one line, such as "40.000 proposed on 2, 5.000 disallowed on 1".
+pub fn shares_in(expense: Reply) -> Text {
+  List
+    .filled_by(expense.int_at("shares.size"), i => {
+      at = "shares.{i}"
+      (amount, status) = (expense.json_at("{at}.amount"), expense.text_at("{at}.status"))
+      "{amount} {status} on {expense.int_at("{at}.grant_id")}"
+    })
+    .join(", ")
+}
+
+pub fn Office.shares(self, expense_id: Int) -> Text {
+  shares_in(@finance.get("/expenses/{expense_id}"))
+}

@@ -1,0 +1,47 @@
+// How much of each budget line and each expense is proposed or claimed. These are added up from the
+// shares whenever they're read, so there's no stored total to go stale.
+import format
+import json { Json }
+import sql { Row }
+import server/row_ids { Id }
+import ./access { Books, BudgetLines }
+import ./expenses { Expense }
+import ./money { Amount }
+
+pub data LineBalance is Json, Row {
+  id: Id<BudgetLines>,
+  grant_id: Int,
+  category: Text,
+  budget: Amount,
+  claimed: Amount,
+  proposed: Amount,
+  unspent: Amount,
+}
+
+pub fn of_budget_lines(books: Books) -> sql.Rows<LineBalance> {
+  """
+    select budget_line.*, claimed, proposed, budget - claimed - proposed as unspent
+    from {books.budget_lines()}, lateral (
+      select {totals} from {books.shares()} where share.budget_line_id = budget_line.id) totals
+    """
+}
+
+pub data ExpenseBalance is Json, Row {
+  expense: format.Flat<Expense>,
+  claimed: Amount,
+  proposed: Amount,
+  unfunded: Amount,
+}
+
+pub fn of_expenses(books: Books) -> sql.Rows<ExpenseBalance> {
+  """
+    select expense.*, claimed, proposed, amount - claimed - proposed as unfunded
+    from {books.expenses()}, lateral (
+      select {totals} from {books.shares()} where share.expense_id = expense.id) totals
+    """
+}
+
+const totals: Sql = """
+  coalesce(sum(share.amount) filter (where status in ('submitted', 'accepted')), 0) as claimed,
+  coalesce(sum(share.amount) filter (where status = 'proposed'), 0) as proposed
+  """

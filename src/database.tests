@@ -1,0 +1,40 @@
+// The database's own rules, tried with statements that no route sends.
+import sql
+import server/db { Db }
+import server/scenarios
+import server/test_db
+import ./office { Office, Terms, water, with_office }
+
+with scenarios
+
+// Expects the database to refuse a statement because of the named rule.
+fn expect_broken(rule: Str, statement: Sql) {
+  with db.Pool = db.new_pool(), Db = test_db.of_scene() {
+    expect db.execute(db.unchecked<sql.Statement>(statement)) fails e and "{e}".contains(rule)
+  }
+}
+
+fn with_a_share(scene: fn(Office)) {
+  with_office(team => {
+    _ = team.add_grant(Terms { name: "Year", budget: water(100) })
+    _ = team.spend(60)
+    scene(team)
+  })
+}
+
+test "the database refuses shares that pass their expense or their budget line" {
+  with_a_share(_ => {
+    expect_broken("expense_is_claimed_once", "update share set amount = 60.001")
+    expect_broken("expense_is_claimed_once", "update expense set amount = 59.999")
+    expect_broken("budget_line_is_not_overspent", "update budget_line set budget = 59.999")
+  })
+}
+
+test "the database refuses a share that its grant excludes" {
+  with_a_share(_ => {
+    expect_broken("share_is_eligible", "update expense set spent_on = '2026-12-31'")
+    expect_broken("share_is_eligible", "update donor_grant set ends_on = '2027-02-14'")
+    expect_broken("share_is_eligible", "update expense set location = 'irbid'")
+    expect_broken("share_is_eligible", "update budget_line set category = 'food'")
+  })
+}

@@ -1,0 +1,62 @@
+// A share is the part of an expense that's charged to one budget line. It starts as a proposal, and
+// holds its money in that line from then on, unless it's withdrawn or disallowed.
+import json { Json }
+import sql { Row }
+import server/db { Tx }
+import server/row_ids { Id }
+import ./access { Books, Shares }
+import ./balances
+import ./division { Part }
+import ./eligibility { Source }
+import ./expenses { Expense }
+import ./money { Amount, Price }
+
+pub type Status = proposed | submitted | accepted | disallowed
+pub Status is Json
+pub Status is Row
+
+pub data Share is Json, Row {
+  id: Id<Shares>,
+  grant_id: Int,
+  budget_line_id: Int,
+  amount: Price,
+  status: Status,
+}
+
+pub fn of_expense(edit tx: Tx, books: Books, expense: Expense) -> List<Share> {
+  tx.all<Share>("select * from {books.shares()} where expense_id = {expense.id} order by id")
+}
+
+// Every budget line, as this expense finds it.
+fn sources(books: Books, expense: Expense) -> sql.Rows<Source> {
+  """
+    select line.id as budget_line_id, line.grant_id, donor_grant.starts_on, donor_grant.ends_on,
+      donor_grant.locations, line.category, line.unspent as room,
+      exists (
+        select 1 from {books.shares()}
+        where share.expense_id = {expense.id} and share.grant_id = line.grant_id
+          and share.status = 'disallowed') as has_disallowed
+    from {balances.of_budget_lines(books)} line
+    join {books.grants()} on donor_grant.id = line.grant_id
+    """
+}
+
+// Proposes where `wanted` more of the expense should go, as far as any grant can take it.
+pub fn propose(edit tx: Tx, books: Books, expense: Expense, wanted: Amount) {
+  // The division tests each line itself. This only saves adding up those that can't be of use.
+  likely = tx.all<Source>("""
+    select * from {sources(books, expense)} source
+    where category = {expense.category} and ends_on >= {expense.spent_on}
+    """)
+  save(edit tx, books, expense, division.propose(expense.cost(), wanted, likely))
+}
+
+fn save(edit tx: Tx, books: Books, expense: Expense, parts: [Part]) {
+  for part in parts {
+    tx.execute("""
+      insert into {books.shares()} (expense_id, grant_id, budget_line_id, amount, status)
+      values ({expense.id}, {part.source.grant_id}, {part.source.budget_line_id}, {part.amount},
+        'proposed')
+      """)
+  }
+}
