@@ -26,3 +26,6 @@ SPEC.md is a short brief. Each of these is what the program does until the owner
 - A proposal holds its money in the budget line, so expenses get a line's money in the order that they're entered.
 - Of two grants that end on the same day, the one that was recorded first is used first.
 - An expense that no grant can take is still recorded, as unfunded.
+- Overhead is worked out for each line as it's claimed, and rounded down to the fils.
+- A claim can't be edited or withdrawn. To undo a line, its donor disallows it.
+- A donor sees its own claims and their lines, and nothing of an expense's other funding.

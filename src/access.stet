@@ -57,6 +57,9 @@ pub ManageMoney is Job { roles = [:finance] }
 pub type EnterExpenses {}
 pub EnterExpenses is Job { roles = [:program] }
 
+pub type ReadClaims {}
+pub ReadClaims is Job { roles = [:finance, :director, :donor] }
+
 // A handler's first parameter: someone whose role may do the job J. Anyone else gets 403.
 pub check May<J: Job> { pub readonly account_id: Int, pub readonly role: Role }
 
@@ -130,6 +133,18 @@ pub Shares is row_ids.Table {
   fn column() -> row_ids.Column { Shares.whole().ids_in("id") }
 }
 
+pub type Claims {}
+
+Claims is tables.Shared {
+  name = "claim"
+  fixed = ["grant_id", "number"]
+}
+
+pub Claims is row_ids.Table {
+  Key = Int
+  fn column() -> row_ids.Column { Claims.whole().ids_in("id") }
+}
+
 // ## Who reaches which rows
 
 pub fn accounts(_: May<ManageAccounts>) -> Table<Accounts> { Accounts.rows() }
@@ -147,3 +162,32 @@ pub fn Books.grants(self) -> Table<Grants> { Grants.rows() }
 pub fn Books.budget_lines(self) -> Table<BudgetLines> { BudgetLines.rows() }
 pub fn Books.expenses(self) -> Table<Expenses> { Expenses.rows() }
 pub fn Books.shares(self) -> Table<Shares> { Shares.rows() }
+pub fn Books.claims(self) -> Table<Claims> { Claims.rows() }
+
+// Claims as donors see them. A donor's account reaches only those on its own grants, and the office
+// reaches every donor's.
+pub check DonorsView { donor_account: Int? }
+
+pub fn May.donors_view<J: Job>(self) -> DonorsView {
+  DonorsView { donor_account: if @role == :donor { @account_id } else { none } }
+}
+
+pub fn DonorsView.grants(self) -> sql.Rows<Grants> {
+  me = @donor_account else return Grants.rows().read_only()
+  Grants.rows()
+    .where("donor_id = (select account.donor_id from {Accounts.rows()} where account.id = {me})")
+    .read_only()
+}
+
+pub fn DonorsView.claims(self) -> sql.Rows<Claims> {
+  Claims.rows().where("grant_id in (select donor_grant.id from {@grants()})").read_only()
+}
+
+pub fn DonorsView.lines(self) -> Table<Shares> {
+  Shares.rows()
+    .where("claim_id is not null and grant_id in (select donor_grant.id from {@grants()})")
+}
+
+pub fn DonorsView.expenses(self) -> sql.Rows<Expenses> {
+  Expenses.rows().where("id in (select share.expense_id from {@lines()})").read_only()
+}

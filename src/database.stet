@@ -116,5 +116,48 @@ pub Migrations is db.Schema {
             and expense.category = budget_line.category)
         """,
     ),
+    db.step(
+      "create_claim",
+      """
+        create table claim (
+          id bigserial primary key,
+          grant_id bigint not null references donor_grant,
+          number bigint not null check (number > 0),
+          submitted_by bigint not null references account,
+          submitted_at timestamptz not null default now(),
+          unique (grant_id, number),
+          unique (id, grant_id));
+        alter table share
+          add column claim_id bigint,
+          add column line_number bigint,
+          add column overhead numeric(13, 3) check (overhead between 0 and amount),
+          add foreign key (claim_id, grant_id) references claim (id, grant_id),
+          add unique (claim_id, line_number),
+          add constraint claimed_share_is_a_line check (
+            num_nonnulls(claim_id, line_number, overhead)
+              = case status when 'proposed' then 0 else 3 end)
+        """,
+    ),
+    db_rules.on_insert(
+      "claim_numbers_have_no_gap",
+      "claim",
+      """
+        new.number = 1
+          or exists (select 1 from claim where grant_id = new.grant_id and number = new.number - 1)
+        """,
+    ),
+    db_rules.on_update("claim_is_never_changed", "claim", "false"),
+    db_rules.on_delete("claim_is_never_deleted", "claim", "false"),
+    db_rules.on_update(
+      "line_is_never_rewritten",
+      "share",
+      """
+        old.status = 'proposed' or (
+          new.expense_id = old.expense_id and new.budget_line_id = old.budget_line_id
+            and new.claim_id = old.claim_id and new.line_number = old.line_number
+            and new.amount = old.amount and new.overhead = old.overhead)
+        """,
+    ),
+    db_rules.on_delete("line_is_never_deleted", "share", "old.status = 'proposed'"),
   ]
 }

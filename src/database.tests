@@ -38,3 +38,17 @@ test "the database refuses a share that its grant excludes" {
     expect_broken("share_is_eligible", "update budget_line set category = 'food'")
   })
 }
+
+test "the database refuses to rewrite a claim, or to skip a number" {
+  with_a_share(team => {
+    expect team.submit(1).status() == 201
+    expect_broken("line_is_never_rewritten", "update share set amount = 59")
+    expect_broken("line_is_never_rewritten", "update share set overhead = 5")
+    expect_broken("line_is_never_deleted", "delete from share")
+    expect_broken("claim_is_never_changed", "update claim set number = 2")
+    expect_broken(
+      "claim_numbers_have_no_gap",
+      "insert into claim (grant_id, number, submitted_by) values (1, 3, 1)",
+    )
+  })
+}

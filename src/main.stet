@@ -12,6 +12,7 @@ import server/http
 import ./access
 import ./accounts
 import ./database
+import ./claims
 import ./expenses
 import ./grants
 import ./donors
@@ -21,6 +22,7 @@ fn add_routes(edit router: http.Router<Text>) {
   donors.add_routes(edit router)
   grants.add_routes(edit router)
   expenses.add_routes(edit router)
+  claims.add_routes(edit router)
   router.health("/healthz", () => true)
 }
 

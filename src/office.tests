@@ -98,3 +98,7 @@ pub fn shares_in(expense: Reply) -> Text {
 pub fn Office.shares(self, expense_id: Int) -> Text {
   shares_in(@finance.get("/expenses/{expense_id}"))
 }
+
+pub fn Office.submit(self, grant_id: Int, selection: Str = `{}`) -> Reply {
+  @finance.post("/grants/{grant_id}/claims", selection)
+}

@@ -21,6 +21,8 @@ pub data Share is Json, Row {
   budget_line_id: Int,
   amount: Price,
   status: Status,
+  claim_id: Int?,
+  line_number: Int?,
 }
 
 pub fn of_expense(edit tx: Tx, books: Books, expense: Expense) -> List<Share> {

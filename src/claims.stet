@@ -1,0 +1,140 @@
+// Numbered claims, which finance makes out of a grant's proposed shares.
+import error
+import json { Json }
+import sql { Row }
+import time { Date }
+import server/db { Page, Tx }
+import server/http { Created }
+import server/row
+import server/row_ids { Id }
+import server/verbs { Verbs }
+import ./access { Books, Claims, DonorsView, ManageMoney, May, ReadClaims, Shares }
+import ./fields { Paging }
+import ./grants
+import ./money { Amount, Jod, Price }
+import ./shares { Status }
+
+pub fn add_routes(edit router: http.Router<Text>) {
+  router.change("POST /grants/:id/claims", submit)
+  router.read("GET /claims", list_claims)
+  router.read("GET /claims/:id", show_claim)
+  router.query("GET /claims/:id/lines", list_lines)
+}
+
+data Claim is Json, Row {
+  id: Id<Claims>,
+  grant_id: Int,
+  grant_name: Text,
+  number: Int,
+  submitted_at: Moment,
+  lines: Int,
+  cost: Jod,
+  overhead: Jod,
+  due: Jod,
+}
+
+fn with_totals(view: DonorsView) -> sql.Rows<Claim> {
+  """
+    select claim.*, donor_grant.name as grant_name, totals.*, cost + overhead as due
+    from {view.claims()} join {view.grants()} on donor_grant.id = claim.grant_id, lateral (
+      select count(*) as lines, coalesce(sum(amount), 0) as cost,
+        coalesce(sum(overhead), 0) as overhead
+      from {view.lines()} where share.claim_id = claim.id) totals
+    """
+}
+
+data Filter is http.Query { grant_id: Int? = none }
+
+fn list_claims(caller: May<ReadClaims>, filter: Filter, paging: Paging) -> Page<Claim> {
+  var rows = with_totals(caller.donors_view())
+  if filter.grant_id is some(grant_id) { rows = rows.where("grant_id = {grant_id}") }
+  db.page<Claim>(rows, "id", paging.page())
+}
+
+fn show_claim(caller: May<ReadClaims>, id: Int) -> Claim {
+  error.found(db.find<Claim>(with_totals(caller.donors_view()), id))
+}
+
+// A share as its donor sees it, which says nothing of who pays for the rest of the expense.
+pub data Line is Json, Row {
+  id: Id<Shares>,
+  number: Int,
+  expense_id: Int,
+  spent_on: Date,
+  location: Text,
+  category: Text,
+  description: Text,
+  status: Status,
+  cost: Price,
+  overhead: Amount,
+}
+
+pub fn lines_of(view: DonorsView, claim_id: Int) -> sql.Rows<Line> {
+  """
+    select share.*, line_number as number, share.amount as cost, spent_on, location, category,
+      description
+    from {view.lines()} join {view.expenses()} on expense.id = share.expense_id
+    where claim_id = {claim_id}
+    """
+}
+
+fn list_lines(caller: May<ReadClaims>, edit tx: Tx, id: Int, paging: Paging) -> Page<Line> {
+  view = caller.donors_view()
+  _ = error.found(tx.one<Int>("select id from {view.claims()} where id = {id}"))
+  tx.page<Line>(lines_of(view, id), "number", paging.page())
+}
+
+// Which of the grant's proposed shares to claim. With neither field, it's all of them.
+data Selection { through: Date? = none, expense_ids: List<Int>? = none }
+Selection is Json { null_is_none = false }
+
+data Proposed is Row { id: Int, expense_id: Int, amount: Price }
+
+// Returns the shares in the order of their spending.
+fn selected(edit tx: Tx, books: Books, grant_id: Int, selection: Selection) -> List<Proposed> {
+  var spending = books.expenses()
+  if selection.through is some(day) { spending = spending.where("spent_on <= {day}") }
+  if selection.expense_ids is some(ids) { spending = spending.where("id = any({ids})") }
+
+  found = tx.all<Proposed>("""
+    select share.* from {books.shares()} join {spending} on expense.id = share.expense_id
+    where grant_id = {grant_id} and status = 'proposed' order by spent_on, expense_id
+    """)
+
+  if selection.expense_ids is some(ids)
+      and not Set.of(found.map(share => share.expense_id)).has_all(Set.of(ids)) {
+    fail error.conflict("One of those expenses has nothing to claim here.", "not_proposed")
+  }
+
+  if found.is_empty() {
+    fail error.conflict("There's nothing to claim.", "nothing_to_claim")
+  }
+
+  found
+}
+
+fn submit(finance: May<ManageMoney>, edit tx: Tx, id: Int, selection: Selection) -> Created<Claim> {
+  books = finance.books()
+  grant = grants.find(edit tx, books, id)
+  proposed = selected(edit tx, books, id, selection)
+
+  // A sequence would leave a gap whenever a transaction was rolled back.
+  number = row.required(
+    tx.one<Int>("select coalesce(max(number), 0) + 1 from {books.claims()} where grant_id = {id}")
+  )
+  claim_id = row.required(tx.execute_one<Int>("""
+    insert into {books.claims()} (grant_id, number, submitted_by)
+    values ({id}, {number}, {finance.account_id}) returning id
+    """))
+
+  for index, share in proposed {
+    tx.must_change("""
+      update {books.shares()}
+      set status = 'submitted', claim_id = {claim_id}, line_number = {index + 1},
+        overhead = {money.overhead_on(share.amount, grant.overhead_percent)}
+      where id = {share.id}
+      """)
+  }
+
+  Created(row.required(tx.find<Claim>(with_totals(finance.donors_view()), claim_id)))
+}

@@ -1,0 +1,74 @@
+import tasks
+import server/scenarios
+import ./office { Receipt, Terms, new_donor, water, with_office }
+
+with scenarios
+
+test "a claim takes a grant's proposed shares, and adds overhead to each" {
+  with_office(team => {
+    grant = team.add_grant(Terms { name: "Camps", budget: water(150) })
+    late = team.spend(100)
+    early = team.enter(Receipt { amount: 33.333, spent_on: "2027-01-05" }).int_at("id")
+
+    made = team.submit(grant)
+    expect made.status() == 201 and made.int_at("number") == 1 and made.int_at("lines") == 2
+    expect made.json_at("cost") == "133.333" and made.json_at("overhead") == "9.333"
+    expect made.json_at("due") == "142.666"
+
+    lines = team.north.client.get("/claims/{made.int_at("id")}/lines")
+    expect lines.int_at("items.0.expense_id") == early and lines.int_at("items.1.number") == 2
+    expect lines.json_at("items.0.overhead") == "2.333"
+    expect team.shares(late) == "100.000 submitted on 1"
+    expect team.finance.get("/grants/{grant}").json_at("budget_lines.0.claimed") == "133.333"
+    expect team.submit(grant).text_at("code") == "nothing_to_claim"
+    expect team.submit(99).status() == 404
+  })
+}
+
+test "finance can claim up to a day, or chosen expenses" {
+  with_office(team => {
+    grant = team.add_grant(Terms { name: "Camps" })
+    _ = team.enter(Receipt { amount: 1, spent_on: "2027-01-31" })
+    _ = (team.spend(20), team.spend(300))
+
+    expect team.submit(grant, `{"through":"2027-01-31"}`).json_at("cost") == "1.000"
+    expect team.submit(grant, `{"expense_ids":[1,3]}`).text_at("code") == "not_proposed"
+    expect team.submit(grant, `{"expense_ids":[]}`).text_at("code") == "nothing_to_claim"
+    expect team.submit(grant, `{"expense_ids":null}`).status() == 400
+
+    chosen = team.submit(grant, `{"expense_ids":[3]}`)
+    expect chosen.json_at("cost") == "300.000" and chosen.int_at("number") == 2
+    expect team.shares(2) == "20.000 proposed on 1"
+  })
+}
+
+test "each grant numbers its own claims, and a donor sees only its own" {
+  with_office(team => {
+    south = new_donor("South")
+    _ = team.add_grant(Terms { name: "First", budget: water(10) })
+    _ = team.add_grant(Terms { name: "Second", donor_id: south.id })
+    _ = team.spend(30)
+    expect team.submit(1).int_at("number") == 1 and team.submit(2).int_at("number") == 1
+
+    seen = south.client.get("/claims")
+    expect seen.int_at("items.size") == 1 and seen.text_at("items.0.grant_name") == "Second"
+    expect south.client.get("/claims?grant_id=1").int_at("items.size") == 0
+    expect south.client.get("/claims/1").status() == 404
+    expect south.client.get("/claims/1/lines").status() == 404
+    expect team.director.get("/claims").int_at("items.size") == 2
+    expect team.director.get("/claims?grant_id=2").int_at("items.size") == 1
+  })
+}
+
+test "claims that are submitted at once never share a line or a number" {
+  with_office(team => {
+    grant = team.add_grant(Terms { name: "Camps" })
+    _ = (team.spend(1), team.spend(2))
+    selections = [`{"expense_ids":[1]}`, `{"expense_ids":[1]}`, `{"expense_ids":[2]}`]
+    replies = tasks.map_index(3, i => team.submit(grant, selections[i]))
+    expect replies.map(reply => reply.status()).sorted() == [201, 201, 409]
+
+    listed = team.finance.get("/claims")
+    expect listed.int_at("items.0.number") == 1 and listed.int_at("items.1.number") == 2
+  })
+}
