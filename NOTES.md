@@ -29,3 +29,4 @@ SPEC.md is a short brief. Each of these is what the program does until the owner
 - Overhead is worked out for each line as it's claimed, and rounded down to the fils.
 - A claim can't be edited or withdrawn. To undo a line, its donor disallows it.
 - A donor sees its own claims and their lines, and nothing of an expense's other funding.
+- A donor may disallow a line that it had accepted, as after an audit. A disallowed line is final, and its money goes back to the budget line.

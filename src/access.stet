@@ -60,6 +60,9 @@ pub EnterExpenses is Job { roles = [:program] }
 pub type ReadClaims {}
 pub ReadClaims is Job { roles = [:finance, :director, :donor] }
 
+pub type DecideClaims {}
+pub DecideClaims is Job { roles = [:donor] }
+
 // A handler's first parameter: someone whose role may do the job J. Anyone else gets 403.
 pub check May<J: Job> { pub readonly account_id: Int, pub readonly role: Role }
 

@@ -1,5 +1,6 @@
 // Numbered claims, which finance makes out of a grant's proposed shares.
 import error
+import format
 import json { Json }
 import sql { Row }
 import time { Date }
@@ -11,8 +12,8 @@ import server/verbs { Verbs }
 import ./access { Books, Claims, DonorsView, ManageMoney, May, ReadClaims, Shares }
 import ./fields { Paging }
 import ./grants
-import ./money { Amount, Jod, Price }
-import ./shares { Status }
+import ./money { Jod, Price }
+import ./standing { Standing }
 
 pub fn add_routes(edit router: http.Router<Text>) {
   router.change("POST /grants/:id/claims", submit)
@@ -28,17 +29,25 @@ data Claim is Json, Row {
   number: Int,
   submitted_at: Moment,
   lines: Int,
+  undecided_lines: Int,
   cost: Jod,
   overhead: Jod,
+  cost_disallowed: Jod,
+  overhead_reversed: Jod,
   due: Jod,
 }
 
 fn with_totals(view: DonorsView) -> sql.Rows<Claim> {
   """
-    select claim.*, donor_grant.name as grant_name, totals.*, cost + overhead as due
+    select claim.*, donor_grant.name as grant_name, totals.*,
+      cost + overhead - cost_disallowed - overhead_reversed as due
     from {view.claims()} join {view.grants()} on donor_grant.id = claim.grant_id, lateral (
-      select count(*) as lines, coalesce(sum(amount), 0) as cost,
-        coalesce(sum(overhead), 0) as overhead
+      select count(*) as lines,
+        count(*) filter (where status = 'submitted') as undecided_lines,
+        coalesce(sum(amount), 0) as cost,
+        coalesce(sum(overhead), 0) as overhead,
+        coalesce(sum(amount) filter (where status = 'disallowed'), 0) as cost_disallowed,
+        coalesce(sum(overhead_reversed), 0) as overhead_reversed
       from {view.lines()} where share.claim_id = claim.id) totals
     """
 }
@@ -64,9 +73,8 @@ pub data Line is Json, Row {
   location: Text,
   category: Text,
   description: Text,
-  status: Status,
-  cost: Price,
-  overhead: Amount,
+  standing: format.Flat<Standing>,
+  reason: Text?,
 }
 
 pub fn lines_of(view: DonorsView, claim_id: Int) -> sql.Rows<Line> {

@@ -159,5 +159,22 @@ pub Migrations is db.Schema {
         """,
     ),
     db_rules.on_delete("line_is_never_deleted", "share", "old.status = 'proposed'"),
+    db.step(
+      "add_decision",
+      """
+        alter table share
+          add column overhead_reversed numeric(13, 3) not null default 0,
+          add column reason text,
+          add column decided_by bigint references account,
+          add column decided_at timestamptz,
+          add constraint disallowing_reverses_overhead check (
+            overhead_reversed = case status when 'disallowed' then overhead else 0 end)
+        """,
+    ),
+    db_rules.on_update(
+      "disallowed_line_is_final",
+      "share",
+      "old.status <> 'disallowed' or new.status = 'disallowed'",
+    ),
   ]
 }

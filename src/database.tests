@@ -7,10 +7,11 @@ import ./office { Office, Terms, water, with_office }
 
 with scenarios
 
-// Expects the database to refuse a statement because of the named rule.
+// Expects the database to refuse a statement because of the named constraint or rule.
 fn expect_broken(rule: Str, statement: Sql) {
   with db.Pool = db.new_pool(), Db = test_db.of_scene() {
-    expect db.execute(db.unchecked<sql.Statement>(statement)) fails e and "{e}".contains(rule)
+    expect db.execute(db.unchecked<sql.Statement>(statement)) fails e
+      and (e.cause == :constraint(rule) or "{e}".contains(rule))
   }
 }
 
@@ -49,6 +50,18 @@ test "the database refuses to rewrite a claim, or to skip a number" {
     expect_broken(
       "claim_numbers_have_no_gap",
       "insert into claim (grant_id, number, submitted_by) values (1, 3, 1)",
+    )
+  })
+}
+
+test "the database refuses to keep a disallowed line's overhead, or to revive the line" {
+  with_a_share(team => {
+    expect team.submit(1).status() == 201
+    expect_broken("disallowing_reverses_overhead", "update share set status = 'disallowed'")
+    expect team.north.disallow(1, 1).status() == 200
+    expect_broken(
+      "disallowed_line_is_final",
+      "update share set status = 'accepted', overhead_reversed = 0",
     )
   })
 }

@@ -12,6 +12,7 @@ import server/http
 import ./access
 import ./accounts
 import ./database
+import ./decisions
 import ./claims
 import ./expenses
 import ./grants
@@ -23,6 +24,7 @@ fn add_routes(edit router: http.Router<Text>) {
   grants.add_routes(edit router)
   expenses.add_routes(edit router)
   claims.add_routes(edit router)
+  decisions.add_routes(edit router)
   router.health("/healthz", () => true)
 }
 

@@ -102,3 +102,11 @@ pub fn Office.shares(self, expense_id: Int) -> Text {
 pub fn Office.submit(self, grant_id: Int, selection: Str = `{}`) -> Reply {
   @finance.post("/grants/{grant_id}/claims", selection)
 }
+
+pub fn Donor.accept(self, claim_id: Int, line: Int) -> Reply {
+  @client.post("/claims/{claim_id}/lines/{line}/accept", "")
+}
+
+pub fn Donor.disallow(self, claim_id: Int, line: Int) -> Reply {
+  @client.post("/claims/{claim_id}/lines/{line}/disallow", `{"reason":"No receipt"}`)
+}

@@ -23,6 +23,7 @@ pub data Share is Json, Row {
   status: Status,
   claim_id: Int?,
   line_number: Int?,
+  reason: Text?,  // Why it was disallowed.
 }
 
 pub fn of_expense(edit tx: Tx, books: Books, expense: Expense) -> List<Share> {

@@ -1,0 +1,52 @@
+// A donor accepts or disallows a claim, line by line.
+import error
+import format
+import json { Json }
+import server/db { Tx }
+import server/http
+import server/verbs { Verbs }
+import ./access { DecideClaims, May }
+import ./claims { Line }
+import ./fields { Remark }
+import ./standing { Decision }
+
+pub fn add_routes(edit router: http.Router<Text>) {
+  router.change("POST /claims/:id/lines/:number/accept", accept)
+  router.change("POST /claims/:id/lines/:number/disallow", disallow)
+}
+
+fn accept(donor: May<DecideClaims>, edit tx: Tx, id: Int, number: Int) -> Line {
+  decide(edit tx, donor, id, number, :accept, none)
+}
+
+data Objection is Json { reason: Remark }
+
+fn disallow(donor: May<DecideClaims>, edit tx: Tx, id: Int, number: Int, why: Objection) -> Line {
+  decide(edit tx, donor, id, number, :disallow, why.reason)
+}
+
+// Another donor's line gets 404, as if it didn't exist.
+fn decide(
+  edit tx: Tx,
+  donor: May<DecideClaims>,
+  claim_id: Int,
+  number: Int,
+  decision: Decision,
+  reason: Text?,
+) -> Line {
+  view = donor.donors_view()
+  line = error.found(
+    tx.one<Line>("select * from {claims.lines_of(view, claim_id)} line where number = {number}")
+  )
+  decided = line.standing.value.after(decision) catch _ {
+    fail error.conflict("That line has already been decided.", "already_decided")
+  }
+
+  tx.must_change("""
+    update {view.lines()}
+    set status = {decided.status}, overhead_reversed = {decided.overhead_reversed},
+      reason = {reason}, decided_by = {donor.account_id}, decided_at = now()
+    where id = {line.id}
+    """)
+  Line { ..line, standing: format.Flat(decided), reason }
+}
