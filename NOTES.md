@@ -30,3 +30,4 @@ SPEC.md is a short brief. Each of these is what the program does until the owner
 - A claim can't be edited or withdrawn. To undo a line, its donor disallows it.
 - A donor sees its own claims and their lines, and nothing of an expense's other funding.
 - A donor may disallow a line that it had accepted, as after an audit. A disallowed line is final, and its money goes back to the budget line.
+- Once a grant has disallowed any of an expense, it's offered no more of it, and what was still proposed on it is offered elsewhere too. Its other lines for that expense stay for the donor to decide.

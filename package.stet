@@ -7,4 +7,5 @@ limits src/main.stet
 
   // One file says which rows a statement can reach.
   only src/access may use server/tables
+  only src/decisions may use src/access.books_for_offer
   nobody may use db.unchecked

@@ -160,6 +160,10 @@ pub fn May.books<J: Job>(self) -> Books {
   Books {}
 }
 
+// A rejected cost is offered to other grants during its donor's request. package.stet lets only
+// decisions.stet call this.
+pub fn books_for_offer(_: May<DecideClaims>) -> Books { Books {} }
+
 pub fn Books.donors(self) -> Table<Donors> { Donors.rows() }
 pub fn Books.grants(self) -> Table<Grants> { Grants.rows() }
 pub fn Books.budget_lines(self) -> Table<BudgetLines> { BudgetLines.rows() }

@@ -176,5 +176,22 @@ pub Migrations is db.Schema {
       "share",
       "old.status <> 'disallowed' or new.status = 'disallowed'",
     ),
+    db.step(
+      "index_proposal",
+      """
+        create unique index one_proposal_per_line on share (expense_id, budget_line_id)
+          where status = 'proposed'
+        """,
+    ),
+    db_rules.always(
+      "rejected_cost_goes_elsewhere",
+      "share",
+      """
+        status <> 'proposed' or not exists (
+          select 1 from share rejected
+          where rejected.expense_id = share.expense_id and rejected.grant_id = share.grant_id
+            and rejected.status = 'disallowed')
+        """,
+    ),
   ]
 }

@@ -65,3 +65,16 @@ test "the database refuses to keep a disallowed line's overhead, or to revive th
     )
   })
 }
+
+test "the database refuses to propose a cost to the grant that disallowed it" {
+  with_a_share(team => {
+    expect team.submit(1).status() == 201 and team.north.disallow(1, 1).status() == 200
+    expect_broken(
+      "rejected_cost_goes_elsewhere",
+      """
+        insert into share (expense_id, grant_id, budget_line_id, amount, status)
+        values (1, 1, 1, 1, 'proposed')
+        """,
+    )
+  })
+}

@@ -7,7 +7,9 @@ import server/http
 import server/verbs { Verbs }
 import ./access { DecideClaims, May }
 import ./claims { Line }
+import ./expenses
 import ./fields { Remark }
+import ./shares
 import ./standing { Decision }
 
 pub fn add_routes(edit router: http.Router<Text>) {
@@ -22,7 +24,12 @@ fn accept(donor: May<DecideClaims>, edit tx: Tx, id: Int, number: Int) -> Line {
 data Objection is Json { reason: Remark }
 
 fn disallow(donor: May<DecideClaims>, edit tx: Tx, id: Int, number: Int, why: Objection) -> Line {
-  decide(edit tx, donor, id, number, :disallow, why.reason)
+  line = decide(edit tx, donor, id, number, :disallow, why.reason)
+
+  // This is the office's business, so none of it goes in the donor's reply.
+  books = access.books_for_offer(donor)
+  shares.offer_elsewhere(edit tx, books, expenses.find(edit tx, books, line.expense_id), line.id)
+  line
 }
 
 // Another donor's line gets 404, as if it didn't exist.

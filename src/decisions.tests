@@ -1,5 +1,6 @@
+import tasks
 import server/scenarios
-import ./office { Office, Terms, new_donor, with_office }
+import ./office { Office, Terms, new_donor, water, with_office }
 
 with scenarios
 
@@ -49,5 +50,70 @@ test "only the grant's own donor decides, and it has to give a reason" {
     expect team.north.accept(1, 3).status() == 404
     expect team.north.client.post("/claims/1/lines/1/disallow", `{}`).status() == 400
     expect team.finance.get("/claims/1").int_at("undecided_lines") == 2
+  })
+}
+
+test "a rejected cost is offered to each other grant in turn, and then stays unfunded" {
+  with_a_claim(team => {
+    south = new_donor("South")
+    _ = team.add_grant(Terms { name: "Later", ends_on: "2028-06-30", budget: water(70) })
+    _ = team.add_grant(Terms {
+      name: "Sooner",
+      donor_id: south.id,
+      overhead_percent: 10,
+      budget: water(60),
+    })
+
+    _ = team.add_grant(Terms { name: "Irbid", ends_on: "2027-03-31", locations: ["irbid"] })
+
+    expect not team.north.disallow(1, 1).contains("proposed")
+    expect team.shares(1) == "100.000 disallowed on 1, 60.000 proposed on 3, 40.000 proposed on 2"
+
+    // It gets the new grant's overhead.
+    expect team.submit(3).json_at("due") == "66.000"
+    expect south.disallow(2, 1).status() == 200
+    expect team.shares(1) == "100.000 disallowed on 1, 60.000 disallowed on 3, 70.000 proposed on 2"
+    expect team.finance.get("/expenses/1").json_at("unfunded") == "30.000"
+  })
+}
+
+test "finance can list what's unclaimed, unfunded, rejected or proposed on a grant" {
+  with_a_claim(team => {
+    _ = team.add_grant(Terms { name: "Next", ends_on: "2028-06-30" })
+    expect team.north.disallow(1, 2).status() == 200
+    _ = (team.spend(5), team.enter(office.Receipt { amount: 5, category: "food" }))
+
+    expect team.listed("only=unclaimed") == [2, 3, 4]
+    expect team.listed("only=unfunded") == [4]
+    expect team.listed("only=rejected") == [2]
+    expect team.listed("proposed_on=1") == [3]
+
+    expect team.submit(2).status() == 201
+    expect team.listed("only=rejected") == []
+  })
+}
+
+test "a line that's disallowed twice at once is only offered once" {
+  with_a_claim(team => {
+    _ = team.add_grant(Terms { name: "Next" })
+    expect tasks.map_index(2, _ => team.north.disallow(1, 1).status()).sorted() == [200, 409]
+    expect team.shares(1) == "100.000 disallowed on 1, 100.000 proposed on 2"
+  })
+}
+
+test "a disallowance, its reversal and its offer are saved together, whatever fails" {
+  set_time_limit(5m)
+  with_a_claim(team => {
+    _ = team.add_grant(Terms { name: "Next" })
+    reply = simulate(() => team.north.disallow(1, 1))
+
+    is_saved = team.finance.get("/claims/1").json_at("overhead_reversed") == "7.000"
+    if reply.end is :status(200) { expect is_saved }
+    expect team.shares(1)
+      == if is_saved {
+        "100.000 disallowed on 1, 100.000 proposed on 2"
+      } else {
+        "100.000 submitted on 1"
+      }
   })
 }

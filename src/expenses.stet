@@ -53,8 +53,32 @@ fn show_expense(caller: May<ReadBooks>, edit tx: Tx, id: Int) -> ExpenseView {
   view(edit tx, caller.books(), find(edit tx, caller.books(), id))
 }
 
-fn list_expenses(caller: May<ReadBooks>, paging: Paging) -> Page<ExpenseBalance> {
-  db.page<ExpenseBalance>(balances.of_expenses(caller.books()), "id", paging.page())
+type Backlog = unclaimed | unfunded | rejected
+data Filter is http.Query { only: Backlog? = none, proposed_on: Int? = none }
+
+fn list_expenses(caller: May<ReadBooks>, filter: Filter, paging: Paging) -> Page<ExpenseBalance> {
+  books = caller.books()
+  var rows = balances.of_expenses(books)
+  if filter.only is some(backlog) {
+    rows = rows.where(match backlog {
+      :unclaimed => "claimed < amount"
+      :unfunded => "unfunded > 0"
+      :rejected => """
+        claimed < amount
+          and id in (select share.expense_id from {books.shares()} where share.status = 'disallowed')
+        """
+    })
+  }
+
+  if filter.proposed_on is some(grant_id) {
+    rows = rows.where("""
+      id in (
+        select share.expense_id from {books.shares()}
+        where share.grant_id = {grant_id} and share.status = 'proposed')
+      """)
+  }
+
+  db.page<ExpenseBalance>(rows, "id", paging.page())
 }
 
 data NewExpense is Json {

@@ -110,3 +110,9 @@ pub fn Donor.accept(self, claim_id: Int, line: Int) -> Reply {
 pub fn Donor.disallow(self, claim_id: Int, line: Int) -> Reply {
   @client.post("/claims/{claim_id}/lines/{line}/disallow", `{"reason":"No receipt"}`)
 }
+
+// The ids of the expenses that a query lists.
+pub fn Office.listed(self, query: Str) -> List<Int> {
+  page = @finance.get("/expenses?{query}")
+  List.filled_by(page.int_at("items.size"), i => page.int_at("items.{i}.id"))
+}

@@ -3,6 +3,7 @@
 import json { Json }
 import sql { Row }
 import server/db { Tx }
+import server/row
 import server/row_ids { Id }
 import ./access { Books, Shares }
 import ./balances
@@ -54,12 +55,27 @@ pub fn propose(edit tx: Tx, books: Books, expense: Expense, wanted: Amount) {
   save(edit tx, books, expense, division.propose(expense.cost(), wanted, likely))
 }
 
+// Offers a share that has just been disallowed to the other grants. Any more of the expense that
+// was waiting to be claimed from the same grant goes with it. Its other proposals stay as they are.
+pub fn offer_elsewhere(edit tx: Tx, books: Books, expense: Expense, rejected_id: Id<Shares>) {
+  rejected = row.required(tx.find<Share>(books.shares(), rejected_id))
+  withdrawn = tx.execute_all<Amount>("""
+    delete from {books.shares()}
+    where expense_id = {expense.id} and grant_id = {rejected.grant_id} and status = 'proposed'
+    returning amount
+    """)
+  propose(edit tx, books, expense, rejected.amount + withdrawn.sum())
+}
+
+// Adds to what the expense already has proposed.
 fn save(edit tx: Tx, books: Books, expense: Expense, parts: [Part]) {
   for part in parts {
     tx.execute("""
       insert into {books.shares()} (expense_id, grant_id, budget_line_id, amount, status)
       values ({expense.id}, {part.source.grant_id}, {part.source.budget_line_id}, {part.amount},
         'proposed')
+      on conflict (expense_id, budget_line_id) where status = 'proposed'
+      do update set amount = share.amount + excluded.amount
       """)
   }
 }
