@@ -3,6 +3,8 @@
 import format
 import json { Json }
 import sql { Row }
+import server/db { Tx }
+import server/row
 import server/row_ids { Id }
 import ./access { Books, BudgetLines }
 import ./expenses { Expense }
@@ -39,6 +41,10 @@ pub fn of_expenses(books: Books) -> sql.Rows<ExpenseBalance> {
     from {books.expenses()}, lateral (
       select {totals} from {books.shares()} where share.expense_id = expense.id) totals
     """
+}
+
+pub fn of_expense(edit tx: Tx, books: Books, expense: Expense) -> ExpenseBalance {
+  row.required(tx.find<ExpenseBalance>(of_expenses(books), expense.id))
 }
 
 const totals: Sql = """

@@ -1,5 +1,5 @@
 // How a cost is divided among budget lines.
-import ./eligibility { Cost, Source, may_pay }
+import ./eligibility { Cost, Exclusion, Source, may_pay }
 import ./money { Amount, Price }
 
 pub data Part { source: Source, amount: Price }
@@ -66,4 +66,41 @@ pub fn propose(cost: Cost, wanted: Amount, sources: [Source]) -> List<Part> {
   }
 
   parts
+}
+
+pub type Refusal =
+  | repeated(budget_line_id: Int)
+  | excluded(budget_line_id: Int, why: Exclusion)
+  | over_budget(budget_line_id: Int)
+  | over_cost
+
+spec fn fits(part: Part, cost: Cost) -> Bool {
+  may_pay(part.source, cost) and part.amount <= part.source.room
+}
+
+spec fn has_no_repeat(parts: [Part]) -> Bool {
+  every later in 0..parts.size {
+    every part in parts[..later] {
+      part.source.budget_line_id != parts[later].source.budget_line_id
+    }
+  }
+}
+
+// Returns what's wrong with a division that a person chose, or none if it's allowed. It may use the
+// grants in any order, and leave some of the cost out.
+pub fn refusal(cost: Cost, unclaimed: Amount, parts: [Part]) -> Refusal? {
+  claim (result is none)
+    == (total(parts) <= unclaimed.units and has_no_repeat(parts) and parts.all(p => fits(p, cost)))
+
+  var left: Amount = unclaimed
+  for at, part in parts {
+    line = part.source.budget_line_id
+    if parts[..at].any(earlier => earlier.source.budget_line_id == line) { return :repeated(line) }
+    if part.source.exclusion(cost) is some(why) { return :excluded(line, why) }
+    if part.amount > part.source.room { return :over_budget(line) }
+    if part.amount > left { return :over_cost }
+    left -= part.amount
+  }
+
+  none
 }

@@ -45,7 +45,7 @@ pub fn find(edit tx: Tx, books: Books, id: Int) -> Expense {
 pub data ExpenseView is Json { balance: format.Flat<ExpenseBalance>, shares: List<Share> }
 
 pub fn view(edit tx: Tx, books: Books, expense: Expense) -> ExpenseView {
-  balance = row.required(tx.find<ExpenseBalance>(balances.of_expenses(books), expense.id))
+  balance = balances.of_expense(edit tx, books, expense)
   ExpenseView { balance: format.Flat(balance), shares: shares.of_expense(edit tx, books, expense) }
 }
 

@@ -12,6 +12,7 @@ import server/http
 import ./access
 import ./accounts
 import ./database
+import ./proposals
 import ./decisions
 import ./claims
 import ./expenses
@@ -25,6 +26,7 @@ fn add_routes(edit router: http.Router<Text>) {
   expenses.add_routes(edit router)
   claims.add_routes(edit router)
   decisions.add_routes(edit router)
+  proposals.add_routes(edit router)
   router.health("/healthz", () => true)
 }
 

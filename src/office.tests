@@ -116,3 +116,15 @@ pub fn Office.listed(self, query: Str) -> List<Int> {
   page = @finance.get("/expenses?{query}")
   List.filled_by(page.int_at("items.size"), i => page.int_at("items.{i}.id"))
 }
+
+data ChosenShare is Json { budget_line_id: Int, amount: Jod }
+
+// Divides an expense by hand, among pairs of a budget line and an amount.
+pub fn Office.divide(self, expense_id: Int, parts: [(Int, Jod)]) -> Reply {
+  chosen = parts.map(((budget_line_id, amount)) => ChosenShare { budget_line_id, amount })
+  @finance.put("/expenses/{expense_id}/proposal", json.object().put("shares", chosen).finish())
+}
+
+pub fn Office.propose_again(self, expense_id: Int) -> Reply {
+  @finance.post("/expenses/{expense_id}/proposal", "")
+}

@@ -32,7 +32,7 @@ pub fn of_expense(edit tx: Tx, books: Books, expense: Expense) -> List<Share> {
 }
 
 // Every budget line, as this expense finds it.
-fn sources(books: Books, expense: Expense) -> sql.Rows<Source> {
+pub fn sources(books: Books, expense: Expense) -> sql.Rows<Source> {
   """
     select line.id as budget_line_id, line.grant_id, donor_grant.starts_on, donor_grant.ends_on,
       donor_grant.locations, line.category, line.unspent as room,
@@ -67,8 +67,14 @@ pub fn offer_elsewhere(edit tx: Tx, books: Books, expense: Expense, rejected_id:
   propose(edit tx, books, expense, rejected.amount + withdrawn.sum())
 }
 
+// Returns how much of the expense is then free to propose, which is all that isn't claimed.
+pub fn withdraw_proposals(edit tx: Tx, books: Books, expense: Expense) -> Amount {
+  tx.execute("delete from {books.shares()} where expense_id = {expense.id} and status = 'proposed'")
+  balances.of_expense(edit tx, books, expense).unfunded
+}
+
 // Adds to what the expense already has proposed.
-fn save(edit tx: Tx, books: Books, expense: Expense, parts: [Part]) {
+pub fn save(edit tx: Tx, books: Books, expense: Expense, parts: [Part]) {
   for part in parts {
     tx.execute("""
       insert into {books.shares()} (expense_id, grant_id, budget_line_id, amount, status)
