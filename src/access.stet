@@ -63,6 +63,9 @@ pub ReadClaims is Job { roles = [:finance, :director, :donor] }
 pub type DecideClaims {}
 pub DecideClaims is Job { roles = [:donor] }
 
+pub type VoidExpenses {}
+pub VoidExpenses is Job { roles = [:program, :finance] }
+
 // A handler's first parameter: someone whose role may do the job J. Anyone else gets 403.
 pub check May<J: Job> { pub readonly account_id: Int, pub readonly role: Role }
 
@@ -151,6 +154,11 @@ pub Claims is row_ids.Table {
 // ## Who reaches which rows
 
 pub fn accounts(_: May<ManageAccounts>) -> Table<Accounts> { Accounts.rows() }
+
+// Program staff may void only what they entered.
+pub fn may_void(caller: May<VoidExpenses>, entered_by: Int) -> Bool {
+  caller.role == :finance or caller.account_id == entered_by
+}
 
 // All of the office's records, whichever donor they're about.
 pub check Books {}

@@ -37,7 +37,8 @@ pub data ExpenseBalance is Json, Row {
 
 pub fn of_expenses(books: Books) -> sql.Rows<ExpenseBalance> {
   """
-    select expense.*, claimed, proposed, amount - claimed - proposed as unfunded
+    select expense.*, claimed, proposed,
+      case when voided_by is null then amount - claimed - proposed else 0 end as unfunded
     from {books.expenses()}, lateral (
       select {totals} from {books.shares()} where share.expense_id = expense.id) totals
     """

@@ -193,5 +193,15 @@ pub Migrations is db.Schema {
             and rejected.status = 'disallowed')
         """,
     ),
+    db.step("add_void", "alter table expense add column voided_by bigint references account"),
+    db_rules.always(
+      "void_expense_is_not_claimed",
+      "expense",
+      """
+        voided_by is null
+          or not exists (
+            select 1 from share where expense_id = expense.id and status <> 'disallowed')
+        """,
+    ),
   ]
 }

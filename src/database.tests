@@ -27,6 +27,7 @@ test "the database refuses shares that pass their expense or their budget line" 
   with_a_share(_ => {
     expect_broken("expense_is_claimed_once", "update share set amount = 60.001")
     expect_broken("expense_is_claimed_once", "update expense set amount = 59.999")
+    expect_broken("void_expense_is_not_claimed", "update expense set voided_by = 1")
     expect_broken("budget_line_is_not_overspent", "update budget_line set budget = 59.999")
   })
 }

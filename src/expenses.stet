@@ -9,7 +9,7 @@ import server/http { Created }
 import server/row
 import server/row_ids { Id }
 import server/verbs { Verbs }
-import ./access { Books, EnterExpenses, Expenses, May, ReadBooks }
+import ./access { Books, EnterExpenses, Expenses, May, ReadBooks, VoidExpenses }
 import ./balances { ExpenseBalance }
 import ./calendar
 import ./eligibility { Cost }
@@ -21,6 +21,7 @@ pub fn add_routes(edit router: http.Router<Text>) {
   router.change("POST /expenses", enter_expense)
   router.read("GET /expenses", list_expenses)
   router.query("GET /expenses/:id", show_expense)
+  router.change("POST /expenses/:id/void", void_expense)
 }
 
 pub data Expense is Json, Row {
@@ -31,6 +32,7 @@ pub data Expense is Json, Row {
   amount: Price,
   description: Text,
   entered_by: Int,
+  voided_by: Int?,
 }
 
 pub fn Expense.cost(self) -> Cost {
@@ -61,10 +63,10 @@ fn list_expenses(caller: May<ReadBooks>, filter: Filter, paging: Paging) -> Page
   var rows = balances.of_expenses(books)
   if filter.only is some(backlog) {
     rows = rows.where(match backlog {
-      :unclaimed => "claimed < amount"
+      :unclaimed => "proposed + unfunded > 0"
       :unfunded => "unfunded > 0"
       :rejected => """
-        claimed < amount
+        proposed + unfunded > 0
           and id in (select share.expense_id from {books.shares()} where share.status = 'disallowed')
         """
     })
@@ -102,4 +104,22 @@ fn enter_expense(staff: May<EnterExpenses>, edit tx: Tx, new: NewExpense) -> Cre
 
   shares.propose(edit tx, books, expense, expense.amount)
   Created(view(edit tx, books, expense))
+}
+
+// For one that was entered by mistake. It stays in the books, with nothing left to fund.
+fn void_expense(caller: May<VoidExpenses>, edit tx: Tx, id: Int) -> ExpenseView {
+  books = caller.books()
+  expense = find(edit tx, books, id)
+  if not access.may_void(caller, expense.entered_by) {
+    fail error.forbidden("Only finance may void someone else's expense.")
+  }
+
+  if expense.voided_by is not none { fail error.conflict("It's already void.", "already_void") }
+  if balances.of_expense(edit tx, books, expense).claimed > 0 {
+    fail error.conflict("Some of it is on a claim, and hasn't been disallowed.", "claimed")
+  }
+
+  _ = shares.withdraw_proposals(edit tx, books, expense)
+  tx.must_change("update {books.expenses()} set voided_by = {caller.account_id} where id = {id}")
+  view(edit tx, books, expense)
 }

@@ -1,5 +1,5 @@
 import server/scenarios { move_clock }
-import ./office { Receipt, with_office }
+import ./office { Receipt, Terms, add_person, shares_in, with_office }
 
 with scenarios
 
@@ -50,5 +50,29 @@ test "a retry doesn't enter an expense twice, even if a reply is lost" {
     _ = simulate(only: [:lost_reply], () => staff.post("/expenses", body))
     expect staff.post("/expenses", body).status() == 201
     expect team.finance.get("/expenses").int_at("items.size") == 1
+  })
+}
+
+test "a void expense gives its money back, and can't be funded again" {
+  with_office(team => {
+    _ = (team.add_grant(Terms { name: "Camps" }), team.spend(100))
+    expect add_person("program").post("/expenses/1/void", "").status() == 403
+
+    voided = team.program.post("/expenses/1/void", "")
+    expect voided.int_at("voided_by") == 2 and voided.json_at("unfunded") == "0.000"
+    expect team.finance.get("/grants/1").json_at("budget_lines.0.unspent") == "1000.000"
+    expect shares_in(team.propose_again(1)) == ""
+    expect team.divide(1, [(1, 1)]).text_at("code") == "over_cost"
+    expect team.listed("only=unclaimed") == []
+    expect team.finance.post("/expenses/1/void", "").text_at("code") == "already_void"
+  })
+}
+
+test "an expense can't be voided while a claim for it is live" {
+  with_office(team => {
+    _ = (team.add_grant(Terms { name: "Camps" }), team.spend(100), team.submit(1))
+    expect team.finance.post("/expenses/1/void", "").text_at("code") == "claimed"
+    expect team.north.disallow(1, 1).status() == 200
+    expect shares_in(team.finance.post("/expenses/1/void", "")) == "100.000 disallowed on 1"
   })
 }
