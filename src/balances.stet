@@ -28,6 +28,12 @@ pub fn of_budget_lines(books: Books) -> sql.Rows<LineBalance> {
     """
 }
 
+pub fn of_grant(edit tx: Tx, books: Books, grant_id: Int) -> List<LineBalance> {
+  tx.all<LineBalance>(
+    "select * from {of_budget_lines(books)} line where grant_id = {grant_id} order by category"
+  )
+}
+
 pub data ExpenseBalance is Json, Row {
   expense: format.Flat<Expense>,
   claimed: Amount,

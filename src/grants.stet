@@ -30,18 +30,15 @@ pub data Grant is Json, Row {
   overhead_percent: Percent,
 }
 
-data GrantView is Json { grant: format.Flat<Grant>, budget_lines: List<LineBalance> }
+pub data GrantView is Json { grant: format.Flat<Grant>, budget_lines: List<LineBalance> }
 
 // Fails with 404 if there's none.
 pub fn find(edit tx: Tx, books: Books, id: Int) -> Grant {
   error.found(tx.find<Grant>(books.grants(), id))
 }
 
-fn view(edit tx: Tx, books: Books, grant: Grant) -> GrantView {
-  budget_lines = tx.all<LineBalance>("""
-    select * from {balances.of_budget_lines(books)} line
-    where grant_id = {grant.id} order by category
-    """)
+pub fn view(edit tx: Tx, books: Books, grant: Grant) -> GrantView {
+  budget_lines = balances.of_grant(edit tx, books, grant.id.value)
   GrantView { grant: format.Flat(grant), budget_lines }
 }
 
@@ -53,10 +50,10 @@ fn list_grants(caller: May<ReadBooks>, paging: Paging) -> Page<Grant> {
   db.page<Grant>(caller.books().grants(), "id", paging.page())
 }
 
-type Locations = List<Code> where not it.is_empty(), "must name a place"
+pub type Locations = List<Code> where not it.is_empty(), "must name a place"
 
 // The budget of each category.
-type Budget = Map<Code, Amount> where not it.is_empty(), "must have a category"
+pub type Budget = Map<Code, Amount> where not it.is_empty(), "must have a category"
 
 data NewGrant is Json {
   donor_id: Int,
@@ -70,7 +67,7 @@ data NewGrant is Json {
 
 fn add_grant(finance: May<ManageMoney>, edit tx: Tx, new: NewGrant) -> Created<GrantView> {
   books = finance.books()
-  error.check(new.starts_on <= new.ends_on, "A grant can't end before it starts.")
+  check_dates(new.starts_on, new.ends_on)
   donors.check_id(edit tx, books, new.donor_id)
 
   grant = tx.execute_one<Grant>("""
@@ -81,12 +78,20 @@ fn add_grant(finance: May<ManageMoney>, edit tx: Tx, new: NewGrant) -> Created<G
     """)
     else fail error.conflict("That donor already has a grant of that name.", "name_taken")
 
-  for category, budget in new.budget {
+  set_budget(edit tx, books, grant, new.budget)
+  Created(view(edit tx, books, grant))
+}
+
+pub fn check_dates(starts_on: Date, ends_on: Date) {
+  error.check(starts_on <= ends_on, "A grant can't end before it starts.")
+}
+
+pub fn set_budget(edit tx: Tx, books: Books, grant: Grant, budget: Budget) {
+  for category, amount in budget {
     tx.execute("""
       insert into {books.budget_lines()} (grant_id, category, budget)
-      values ({grant.id}, {category}, {budget})
+      values ({grant.id}, {category}, {amount})
+      on conflict (grant_id, category) do update set budget = excluded.budget
       """)
   }
-
-  Created(view(edit tx, books, grant))
 }

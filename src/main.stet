@@ -12,6 +12,7 @@ import server/http
 import ./access
 import ./accounts
 import ./database
+import ./amendments
 import ./proposals
 import ./decisions
 import ./claims
@@ -27,6 +28,7 @@ fn add_routes(edit router: http.Router<Text>) {
   claims.add_routes(edit router)
   decisions.add_routes(edit router)
   proposals.add_routes(edit router)
+  amendments.add_routes(edit router)
   router.health("/healthz", () => true)
 }
 
