@@ -34,3 +34,4 @@ SPEC.md is a short brief. Each of these is what the program does until the owner
 - A new grant, or money that comes free, doesn't move other expenses' proposals or fund them by itself. Finance asks for a new proposal.
 - An expense can't be edited. One that's wrong is voided and entered again, which is refused while a claim for it is live.
 - An amendment is refused if it would exclude, or leave no budget for, a cost that's proposed or claimed. A new overhead rate applies only to later claims.
+- The report on lapsing money leaves out a grant that has ended or is fully claimed. What's still proposed on one that has ended is in the report on unclaimed spending.

@@ -66,6 +66,9 @@ pub DecideClaims is Job { roles = [:donor] }
 pub type VoidExpenses {}
 pub VoidExpenses is Job { roles = [:program, :finance] }
 
+pub type ReadReports {}
+pub ReadReports is Job { roles = [:finance, :director] }
+
 // A handler's first parameter: someone whose role may do the job J. Anyone else gets 403.
 pub check May<J: Job> { pub readonly account_id: Int, pub readonly role: Role }
 

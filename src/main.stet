@@ -12,6 +12,7 @@ import server/http
 import ./access
 import ./accounts
 import ./database
+import ./reports
 import ./amendments
 import ./proposals
 import ./decisions
@@ -29,6 +30,7 @@ fn add_routes(edit router: http.Router<Text>) {
   decisions.add_routes(edit router)
   proposals.add_routes(edit router)
   amendments.add_routes(edit router)
+  reports.add_routes(edit router)
   router.health("/healthz", () => true)
 }
 
