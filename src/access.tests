@@ -1,0 +1,100 @@
+import server/access_test { Customer }
+import server/request_search
+import server/scenarios { anonymous }
+import ./office { Office, Receipt, Terms, add_person, admin, new_donor, with_office, with_server }
+import ./money
+
+with scenarios
+
+// Each route, with the roles that may call it.
+const routes: List<(Text, Text, Text)> = [
+  ("POST", "/accounts", "admin"),
+  ("GET", "/accounts", "admin"),
+  ("POST", "/accounts/99/token", "admin"),
+  ("DELETE", "/accounts/99/token", "admin"),
+  ("POST", "/donors", "admin"),
+  ("GET", "/donors", "program finance director admin"),
+  ("POST", "/grants", "finance"),
+  ("GET", "/grants", "program finance director"),
+  ("GET", "/grants/99", "program finance director"),
+  ("PATCH", "/grants/99", "finance"),
+  ("POST", "/expenses", "program"),
+  ("GET", "/expenses", "program finance director"),
+  ("GET", "/expenses/99", "program finance director"),
+  ("POST", "/expenses/99/void", "program finance"),
+  ("POST", "/expenses/99/proposal", "finance"),
+  ("PUT", "/expenses/99/proposal", "finance"),
+  ("POST", "/grants/99/claims", "finance"),
+  ("GET", "/claims", "finance director donor"),
+  ("GET", "/claims/99", "finance director donor"),
+  ("GET", "/claims/99/lines", "finance director donor"),
+  ("POST", "/claims/99/lines/1/accept", "donor"),
+  ("POST", "/claims/99/lines/1/disallow", "donor"),
+  ("GET", "/reports/unclaimed", "finance director"),
+  ("GET", "/reports/lapsing", "finance director"),
+]
+
+test "each route lets in just its own roles" {
+  with_office(team => {
+    people = [team.program, team.finance, team.director, admin(), team.north.client]
+    for (method, path, roles) in routes {
+      expect anonymous().call(method, path, "").status() == 401
+      let_in = Role.all.filter(role => people[Int(role)].call(method, path, "").status() != 403)
+      expect let_in.map(role => role.name).join(" ") == roles
+    }
+  })
+}
+
+// A donor with a grant, and a claim that has a line in each state. It passes through every route.
+fn set_up_donor(name: Str) -> Customer {
+  team = Office {
+    program: add_person("program"),
+    finance: add_person("finance"),
+    director: add_person("director"),
+    north: new_donor(name),
+  }
+
+  place = name.lower_ascii()
+  budget: Map<Text, money.Jod> = Map.of_pairs([("water", 1000), ("well-repair", 50)])
+  grant = team.add_grant(Terms { name, donor_id: team.north.id, locations: [place], budget })
+  receipt = Receipt { amount: 300, location: place, description: "Water for {name}" }
+  line = team.finance.get("/grants/{grant}").int_at("budget_lines.0.id")
+  _ = team.finance.patch("/grants/{grant}", `{"budget":{"water":5000}}`)
+
+  for _ in 0..3 { _ = team.enter(receipt) }
+  made = team.submit(grant).int_at("id")
+  _ = (team.north.accept(made, 1), team.north.disallow(made, 2))
+
+  expenses = List.filled_by(5, _ => team.enter(receipt).int_at("id"))
+  _ = team.submit(grant, json.object().put("expense_ids", expenses[..2]).finish())
+  _ = (team.propose_again(expenses[2]), team.divide(expenses[3], [(line, 1)]))
+  _ = team.program.post("/expenses/{expenses[4]}/void", "")
+
+  for path in ["/claims", "/claims/{made}/lines"] {
+    next = team.north.client.get("{path}?limit=1").text_at("next")
+    _ = team.north.client.get("{path}?after={next}")
+  }
+
+  Customer {
+    people: [team.north.client],
+    staff: [team.finance, team.program, team.director, admin()],
+    staff_only: ["/accounts/*", "/donors/*", "/grants/*", "/expenses/*", "/reports/*"],
+  }
+}
+
+// This finds each route by itself, including any that's added later.
+test "each route keeps donors apart" {
+  set_time_limit(10m)
+  access_test.run(with_server, set_up_donor)
+}
+
+fn set_up_everyone(name: Str) -> Customer {
+  donor = set_up_donor(name)
+  Customer { people: donor.staff + donor.people }
+}
+
+// A request that broke one of the database's rules would get a 500.
+test "no generated request gets a 500" (seed: request_search.Seed) {
+  set_time_limit(10m)
+  request_search.run(with_server, seed, set_up_everyone)
+}
