@@ -1,0 +1,131 @@
+#!/usr/bin/env python3
+"""Runs two copies of the built server on one database, with many people working at once, and then
+with the largest requests. Pass a number to enter that many expenses."""
+import http.client
+import json
+import os
+import subprocess
+import sys
+import time
+from concurrent.futures import ThreadPoolExecutor
+from decimal import Decimal
+
+EXPENSES = int(sys.argv[1]) if len(sys.argv) > 1 else 600
+PORTS = [int(os.environ["PORT"]), int(os.environ["PORT"]) + 1]
+ADMIN = "an admin's token for this script"
+LARGEST = 1_000_000_000
+
+
+def call(token, method, path, body=None, expect=200, copy=0):
+    connection = http.client.HTTPConnection("127.0.0.1", PORTS[copy % 2], timeout=60)
+    headers = {"authorization": f"Bearer {token}", "content-type": "application/json"}
+    text = None if body is None else json.dumps(body, separators=(",", ":"))
+    connection.request(method, path, text, headers)
+    reply = connection.getresponse()
+    answer = reply.read()
+    connection.close()
+    assert reply.status == expect, (method, path, reply.status, answer[:300])
+    return json.loads(answer, parse_float=Decimal)
+
+
+def timed(name, work):
+    began = time.monotonic()
+    result = work()
+    print(f"{name}: {time.monotonic() - began:.2f} s", flush=True)
+    return result
+
+
+def at_once(count, work):
+    with ThreadPoolExecutor(8) as pool:
+        return list(pool.map(work, range(count)))
+
+
+def wait_until_up(copy):
+    for _ in range(600):
+        try:
+            return call(ADMIN, "GET", "/donors", copy=copy)
+        except ConnectionError:
+            time.sleep(0.1)
+    sys.exit("the server didn't start")
+
+
+def person(role, **more):
+    account = call(ADMIN, "POST", "/accounts", {"name": role, "role": role, **more}, 201)
+    return call(ADMIN, "POST", f"/accounts/{account['id']}/token", expect=201)["token"]
+
+
+def add_grant(finance, name, ends_on, budget, percent=7):
+    terms = {"donor_id": 1, "name": name, "starts_on": "2020-01-01", "ends_on": ends_on,
+             "locations": ["azraq"], "overhead_percent": percent, "budget": budget}
+    return call(finance, "POST", "/grants", terms, 201)
+
+
+def spend(program, category, amount, copy=0, description="Trucking"):
+    receipt = {"spent_on": "2020-06-01", "location": "azraq", "category": category,
+               "amount": amount, "description": description}
+    return call(program, "POST", "/expenses", receipt, 201, copy)
+
+
+def many_at_once(program, finance, donor):
+    """Each expense is 10, and the sooner grant can pay for all but 5 of the whole."""
+    spent = 10 * EXPENSES
+    sooner = add_grant(finance, "Sooner", "2020-12-31", {"water": spent - 5})["id"]
+    later = add_grant(finance, "Later", "2021-12-31", {"water": 505})["id"]
+    timed("expenses", lambda: at_once(EXPENSES, lambda i: spend(program, "water", 10, i)))
+
+    claim = timed("claim", lambda: call(finance, "POST", f"/grants/{sooner}/claims", {}, 201))
+    assert (claim["lines"], claim["cost"]) == (EXPENSES, spent - 5), claim
+
+    # The later grant has room for only 500 of what's disallowed.
+    path = f"/claims/{claim['id']}"
+    timed("decisions", lambda: at_once(100, lambda i: call(
+        donor, "POST", f"{path}/lines/{i + 1}/disallow", {"reason": "No receipt"}, copy=i)))
+    claim = timed("totals", lambda: call(donor, "GET", path))
+    assert (claim["cost_disallowed"], claim["overhead_reversed"]) == (1000, 70), claim
+    assert call(finance, "POST", f"/grants/{later}/claims", {}, 201)["cost"] == 505
+
+    report = timed("unclaimed", lambda: call(finance, "GET", "/reports/unclaimed"))
+    assert (report["spent"], report["unclaimed"]) == (spent, 500), report
+    assert len(timed("lines", lambda: call(donor, "GET", f"{path}/lines"))["items"]) == 200
+    rejected = timed("rejected", lambda: call(finance, "GET", "/expenses?only=rejected"))
+    assert len(rejected["items"]) == 50
+
+
+def largest_requests(program, finance):
+    """A grant that nearly fills a request's body, with the largest amounts."""
+    budget = {f"c{i}": LARGEST for i in range(3300)}
+    grant = timed("largest grant", lambda: add_grant(finance, "Vast", "2100-01-01", budget, 100))
+    spend(program, "c0", LARGEST, description="م" * 2000)
+    assert call(finance, "POST", f"/grants/{grant['id']}/claims", {}, 201)["due"] == 2 * LARGEST
+    timed("largest amendment", lambda: call(
+        finance, "PATCH", f"/grants/{grant['id']}", {"budget": budget}))
+
+    report = timed("lapsing", lambda: call(finance, "GET", "/reports/lapsing?within_days=36500"))
+    assert report["unspent"] == report["overhead"] == 3299 * LARGEST
+
+    expense = spend(program, "c1", LARGEST)["id"]
+    shares = [{"budget_line_id": line["id"], "amount": 1} for line in grant["budget_lines"][:1700]]
+    timed("largest division", lambda: call(
+        finance, "PUT", f"/expenses/{expense}/proposal", {"shares": shares}, 409))
+
+
+def main():
+    with open("server.log", "w") as log:
+        servers = [
+            subprocess.Popen([os.environ["PROGRAM"]], stderr=log,
+                             env={**os.environ, "PORT": str(port), "ADMIN_TOKEN": ADMIN})
+            for port in PORTS]
+    try:
+        wait_until_up(0)
+        wait_until_up(1)
+        call(ADMIN, "POST", "/donors", {"name": "North"}, 201)
+        program, finance, donor = person("program"), person("finance"), person("donor", donor_id=1)
+        many_at_once(program, finance, donor)
+        largest_requests(program, finance)
+    finally:
+        for server in servers:
+            server.terminate()
+            server.wait()
+
+
+main()
