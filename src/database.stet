@@ -203,5 +203,10 @@ pub Migrations is db.Schema {
             select 1 from share where expense_id = expense.id and status <> 'disallowed')
         """,
     ),
+    // If a few lines have most of the shares, Postgres would scan them all for each other line too.
+    db.step(
+      "expect_many_budget_lines",
+      "alter table share alter column budget_line_id set (n_distinct = 1000)",
+    ),
   ]
 }
