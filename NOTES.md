@@ -7,6 +7,7 @@ SPEC.md is a short brief. Each of these is what the program does until the owner
 - **May a donor disallow part of a line?** No. A line is accepted or disallowed whole.
 - **Is there a last day for claiming?** No. A grant's dates limit the day of the spending, so a cost from inside them can still be proposed and claimed after the grant has ended.
 - **May a rejected cost go to another grant of the same donor?** Yes. Only the grant that disallowed it is ruled out.
+- **Does someone have to approve a proposal?** Only by claiming it. Until then finance may change it.
 - **Are any grants in another currency?** No. Every amount is in Jordanian dinars, to the fils.
 
 ## Rules that must always hold
