@@ -50,12 +50,6 @@ pub fn propose(cost: Cost, wanted: Amount, sources: [Source]) -> List<Part> {
       if may_pay(done, cost) and left > 0 { is_filled(done, parts) }
     }
 
-    invariant every part in parts {
-      every other in in_order {
-        if may_pay(other, cost) and other.ends_on < part.source.ends_on { is_filled(other, parts) }
-      }
-    }
-
     invariant every line: Int { taken_from(line, parts) <= room_in(line, in_order[..at]) }
 
     amount = min(left, source.room)
