@@ -1,107 +1,98 @@
-// The whole server against a plain model of the spec, which shares none of its code.
-import server/scenarios { kill, start }
+// The whole server against the plain model in model.tests.
+import json
+import time { Date }
+import server/scenarios { Reply, kill, move_clock, start }
+import ./model {
+  Category, Day, Fils, Funder, Model, ModelExpense, ModelGrant, ModelPart, Place, Rate, Refusals,
+  positions,
+}
 import ./money { Jod }
-import ./office { Office, Receipt, Terms, with_office }
+import ./office { Donor, Office, Receipt, Terms, new_donor, with_office }
 
 with scenarios
 
-// There are few of each, so that grants tie, overlap and run out.
-type Fils = Int where 1 <= it <= 400
+// Chooses one of the grants, expenses or lines that there are by then, counting back from the
+// newest.
 type Pick = Int where 0 <= it <= 11
-type Month = Int where 1 <= it <= 2
+type Picks = List<Pick> where it.size <= 2
 
-data ModelGrant { last_month: Month, covers_irbid: Bool, water: Fils, food: Fils, percent: Pick }
-data ModelExpense { month: Month, in_irbid: Bool, is_food: Bool, amount: Fils }
+fn picked(pick: Pick, count: Int) -> Int { count - 1 - pick % count }
+
+type Term = first_day(Day) | last_day(Day) | only_in(Place?) | rate(Rate) | budget(Category, Fils)
+
+data PickedPart { grant: Pick, category: Category, amount: Fils }
+type PickedParts = List<PickedPart> where it.size <= 3
 
 type Action =
+  | add_grant(ModelGrant)
+  | amend(grant: Pick, term: Term)
   | spend(ModelExpense)
-  | submit(grant: Pick)
+  | propose_again(expense: Pick)
+  | divide(expense: Pick, parts: PickedParts)
+  | void(expense: Pick)
+  | submit(grant: Pick, through: Day?, expenses: Picks?)
   | accept(line: Pick)
   | disallow(line: Pick)
-  | propose_again(expense: Pick)
+  | decide_as_other_donor(line: Pick)
+  | next_day
   | crash
 
-// Expenses and grants go by their position, and the server's ids are one more.
-data ModelShare {
-  expense: Int,
-  grant: Int,
-  amount: Int,
-  status: Text = "proposed",
-  claim_id: Int = 0,
-  line: Int = 0,
+// The server and the model, side by side. A grant's or an expense's id is one more than its
+// position.
+data Trial { team: Office, south: Donor, model: Model = Model {}, claim_ids: List<Int> = [] }
+
+// The model starts on day 3, and a scene on 2027-03-01.
+fn date(day: Int) -> Text {
+  "{Date.of(2027, 2, 26)?.plus_days(day) else panic("that's a date")}"
 }
 
-data Model {
-  grants: List<ModelGrant>,
-  expenses: List<ModelExpense> = [],
-  shares: List<ModelShare> = [],
-  claims: Int = 0,
+fn Trial.donor(self, funder: Funder) -> Donor {
+  if funder == :north { @team.north } else { @south }
 }
 
-fn Model.live(self, test: fn(ModelShare) -> Bool) -> Int {
-  @shares.filter(share => share.status != "disallowed" and test(share)).sum(share => share.amount)
+fn expect_answer(reply: Reply, success: Int, refusals: Refusals) {
+  answer = if reply.status() == 409 { "409 {reply.text_at("code")}" } else { "{reply.status()}" }
+  if refusals.is_empty() { expect answer == "{success}" } else { expect refusals.has(answer) }
 }
 
-fn Model.room(self, grant: Int, expense: Int) -> Int {
-  (terms, cost) = (@grants[grant], @expenses[expense])
-  if cost.month > terms.last_month or (cost.in_irbid and not terms.covers_irbid) { return 0 }
-  if @shares.any(s => s.expense == expense and s.grant == grant and s.status == "disallowed") {
-    return 0
-  }
-
-  used = @live(s => s.grant == grant and @expenses[s.expense].is_food == cost.is_food)
-  (if cost.is_food { terms.food } else { terms.water }) - used
-}
-
-// Hands out one fils at a time.
-fn Model.offer(edit self, expense: Int, amount: Int) {
-  for _ in 0..amount {
-    open = List.filled_by(@grants.size, i => i).filter(grant => @room(grant, expense) > 0)
-    grant = open.min_by(i => (@grants[i].last_month, i)) else return
-    at = @shares.find_where(
-      s => s.expense == expense and s.grant == grant and s.status == "proposed"
-    )
-    if at is some(i) {
-      @shares[i].amount += 1
-    } else {
-      @shares.push(ModelShare { expense, grant, amount: 1 })
-    }
-  }
-}
-
-fn Model.pick_line(self, pick: Pick) -> Int? {
-  lines = List.filled_by(@shares.size, i => i).filter(i => @shares[i].status != "proposed")
-  if lines.is_empty() { none } else { lines[pick % lines.size] }
-}
-
-// Takes the action on both, and compares the server's answer.
-fn Model.act(edit self, team: Office, action: Action) {
+// Takes the action on both, and compares their answers.
+fn Trial.act(edit self, action: Action) {
+  (grants, expenses) = (@model.grants.size, @model.expenses.size)
   match action {
+    :add_grant(grant) =>
+      expect_answer(@team.post_grant(@terms(grant)), 201, @model.add_grant(grant))
+    :amend(pick, term) => @amend(picked(pick, grants), term)
     :spend(cost) => {
       receipt = Receipt {
         amount: Jod.units(cost.amount),
-        spent_on: "2027-0{cost.month}-28",
-        location: if cost.in_irbid { "irbid" } else { "azraq" },
-        category: if cost.is_food { "food" } else { "water" },
+        spent_on: date(cost.day),
+        location: cost.place.name,
+        category: cost.category.name,
       }
 
-      expect team.enter(receipt).status() == 201
-      @expenses.push(cost)
-      @offer(@expenses.size - 1, cost.amount)
+      expect_answer(@team.enter(receipt), 201, @model.spend(cost))
     }
-    :submit(pick) => @submit(team, pick % @grants.size)
-    :accept(pick) => if @pick_line(pick) is some(at) {
-      edit share = @shares[at]
-      status = team.north.accept(share.claim_id, share.line).status()
-      expect status == if share.status == "submitted" { 200 } else { 409 }
-      if status == 200 { share.status = "accepted" }
-    }
-    :disallow(pick) => if @pick_line(pick) is some(at) { @disallow(team, at) }
     :propose_again(pick) => {
-      expense = pick % @expenses.size
-      expect team.propose_again(expense + 1).status() == 200
-      @shares.retain(s => s.expense != expense or s.status != "proposed")
-      @offer(expense, @expenses[expense].amount - @live(s => s.expense == expense))
+      expense = picked(pick, expenses)
+      expect_answer(@team.propose_again(expense + 1), 200, @model.propose_again(expense))
+    }
+    :divide(pick, parts) => @divide(picked(pick, expenses), parts)
+    :void(pick) => {
+      expense = picked(pick, expenses)
+      reply = @team.finance.post("/expenses/{expense + 1}/void", "")
+      expect_answer(reply, 200, @model.void(expense))
+    }
+    :submit(pick, through, chosen) => {
+      @submit(picked(pick, grants), through, chosen.map(all => all.map(p => picked(p, expenses))))
+    }
+    :accept(pick) => @decide(pick, accepts: true, is_own: true)
+    :disallow(pick) => @decide(pick, accepts: false, is_own: true)
+    :decide_as_other_donor(pick) => for accepts in [true, false] {
+      @decide(pick, accepts, is_own: false)
+    }
+    :next_day => {
+      move_clock(24h)
+      @model.today += 1
     }
     :crash => {
       kill()
@@ -110,55 +101,108 @@ fn Model.act(edit self, team: Office, action: Action) {
   }
 }
 
-fn Model.submit(edit self, team: Office, grant: Int) {
-  waiting = List
-    .filled_by(@shares.size, i => i)
-    .filter(i => @shares[i].grant == grant and @shares[i].status == "proposed")
-    .sorted_by(i => (@expenses[@shares[i].expense].month, @shares[i].expense))
-  expect team.submit(grant + 1).status() == if waiting.is_empty() { 409 } else { 201 }
-  if not waiting.is_empty() { @claims += 1 }
-  for index, at in waiting {
-    @shares[at] = ModelShare {
-      ..@shares[at],
-      status: "submitted",
-      claim_id: @claims,
-      line: index + 1,
-    }
+fn Trial.terms(self, grant: ModelGrant) -> Terms {
+  lines = Category.all.filter_map(kind => (Text(kind.name), Jod.units(try grant.budget(kind))))
+  Terms {
+    name: "Grant {@model.grants.size + 1}",
+    donor_id: @donor(grant.donor).id,
+    starts_on: date(grant.first_day),
+    ends_on: date(grant.last_day),
+    locations: Place.all.filter(place => grant.has_place(place)).map(place => Text(place.name)),
+    overhead_percent: Jod.units(10 * grant.rate),
+    budget: Map.of_pairs(lines),
   }
 }
 
-fn Model.disallow(edit self, team: Office, at: Int) {
-  ModelShare { expense, grant, amount, status, claim_id, line } = copy @shares[at]
-  expect team.north.disallow(claim_id, line).status()
-    == if status == "disallowed" { 409 } else { 200 }
-  if status == "disallowed" { return }
+fn Trial.amend(edit self, grant: Int, term: Term) {
+  was = @model.grants[grant]
+  amended = match term {
+    :first_day(first_day) => ModelGrant { ..was, first_day }
+    :last_day(last_day) => ModelGrant { ..was, last_day }
+    :only_in(only_in) => ModelGrant { ..was, only_in }
+    :rate(rate) => ModelGrant { ..was, rate }
+    :budget(:water, water) => ModelGrant { ..was, water }
+    :budget(:food, food) => ModelGrant { ..was, food }
+  }
 
-  @shares[at].status = "disallowed"
-  waiting = @live(s => s.expense == expense and s.grant == grant and s.status == "proposed")
-  @shares.retain(s => s.expense != expense or s.grant != grant or s.status != "proposed")
-  @offer(expense, amount + waiting)
+  // Only the one term is sent, so the server has to keep the others.
+  terms = @terms(amended)
+  body = match term {
+    :first_day(_) => json.object().put("starts_on", terms.starts_on)
+    :last_day(_) => json.object().put("ends_on", terms.ends_on)
+    :only_in(_) => json.object().put("locations", terms.locations)
+    :rate(_) => json.object().put("overhead_percent", terms.overhead_percent)
+    :budget(kind, fils) =>
+      json.object().object("budget", json.object().put(kind.name, Jod.units(fils)))
+  }
+
+  reply = @team.finance.patch("/grants/{grant + 1}", body.finish())
+  expect_answer(reply, 200, @model.amend(grant, amended))
 }
 
-fn Model.expect_same_books(self, team: Office) {
-  for expense in 0..@expenses.size {
-    shares = @shares
+fn Trial.divide(edit self, expense: Int, chosen: [PickedPart]) {
+  var parts = List<ModelPart>(), sent = List<(Int, Jod)>()
+  for part in chosen {
+    grant = picked(part.grant, @model.grants.size)
+    has_food = @model.grants[grant].food is not none
+    category: Category = if has_food { part.category } else { :water }
+    parts.push(ModelPart { grant, category, amount: part.amount })
+
+    at = if has_food { Int(category) } else { 0 }
+    line_id = @team.finance.get("/grants/{grant + 1}").int_at("budget_lines.{at}.id")
+    sent.push((line_id, Jod.units(part.amount)))
+  }
+
+  expect_answer(@team.divide(expense + 1, sent), 200, @model.divide(expense, parts))
+}
+
+data Selected is json.Json { through: Text?, expense_ids: List<Int>? }
+
+fn Trial.submit(edit self, grant: Int, through: Day?, chosen: List<Int>?) {
+  expense_ids = chosen.map(expenses => expenses.map(expense => expense + 1))
+  reply = @team.submit(grant + 1, json.encode(Selected {
+    through: through.map(day => date(day)),
+    expense_ids,
+  }))
+
+  expect_answer(reply, 201, @model.submit(grant, through, chosen))
+  if reply.status() == 201 { @claim_ids.push(reply.int_at("id")) }
+}
+
+fn Trial.decide(edit self, pick: Pick, accepts: Bool, is_own: Bool) {
+  lines = positions(@model.shares.size).filter_map(i => (i, try @model.shares[i].on_claim))
+  if lines.is_empty() { return }
+  (at, on_claim) = lines[picked(pick, lines.size)]
+  (id, share) = (@claim_ids[on_claim], @model.shares[at])
+  by: Funder = if (@model.grants[share.grant].donor == :north) == is_own { :north } else { :south }
+  if accepts {
+    expect_answer(@donor(by).accept(id, share.line), 200, @model.accept(by, at))
+  } else {
+    expect_answer(@donor(by).disallow(id, share.line), 200, @model.disallow(by, at))
+  }
+}
+
+fn Trial.expect_same_books(self) {
+  for expense in 0..@model.expenses.size {
+    shares = @model.shares
       .filter(s => s.expense == expense)
-      .map(s => "{Jod.units(s.amount)} {s.status} on {s.grant + 1}")
-    expect team.shares(expense + 1) == shares.join(", ")
+      .map(s => "{Jod.units(s.amount)} {s.stage.name} on {s.grant + 1}")
+    expect @team.shares(expense + 1) == shares.join(", ")
   }
 
-  for id in 1..=@claims {
-    due = @shares
-      .filter(s => s.claim_id == id and s.status != "disallowed")
-      .sum(s => s.amount + s.amount * @grants[s.grant].percent / 100)
-    expect team.director.get("/claims/{id}").json_at("due") == "{Jod.units(due)}"
+  for at, id in @claim_ids {
+    due = @model.shares
+      .filter(s => s.on_claim == at and s.stage != :disallowed)
+      .sum(s => s.amount + s.amount * @model.claims[at].rate / 10_000)
+    expect @team.director.get("/claims/{id}").json_at("due") == "{Jod.units(due)}"
   }
 
-  unclaimed = @expenses.sum(cost => cost.amount) - @live(s => s.status != "proposed")
-  expect team.director.get("/reports/unclaimed").json_at("unclaimed") == "{Jod.units(unclaimed)}"
+  unclaimed = positions(@model.expenses.size).sum(expense => @model.unfunded(expense))
+    + @model.live(s => s.stage == :proposed)
+  expect @team.director.get("/reports/unclaimed").json_at("unclaimed") == "{Jod.units(unclaimed)}"
 }
 
-type Actions = List<Action> where it.size <= 16
+type Actions = List<Action> where it.size <= 24
 
 test "the server agrees with a plain model" (
   terms: [ModelGrant; 3],
@@ -167,21 +211,21 @@ test "the server agrees with a plain model" (
 ) {
   set_time_limit(5m)
   with_office(team => {
-    for index, grant in terms {
-      _ = team.add_grant(Terms {
-        name: "Grant {index}",
-        ends_on: "2027-0{grant.last_month}-28",
-        locations: if grant.covers_irbid { ["azraq", "irbid"] } else { ["azraq"] },
-        overhead_percent: Jod(grant.percent),
-        budget: Map.of_pairs([("water", Jod.units(grant.water)), ("food", Jod.units(grant.food))]),
-      })
+    var trial = Trial { team, south: new_donor("South") }
+
+    // A run starts with lines to decide, which random actions would seldom reach.
+    today = trial.model.today
+    for grant in terms {
+      (first_day, last_day) = (grant.first_day % today, max(grant.last_day, today - 1))
+      trial.act(:add_grant(ModelGrant { ..grant, first_day, last_day }))
     }
 
-    // Every run starts with lines to decide, which random actions would seldom reach.
-    var model = Model { grants: copy terms[..] }
-    for cost in first { model.act(team, :spend(cost)) }
-    for grant in 0..3 { model.submit(team, grant) }
-    for action in actions { model.act(team, action) }
-    model.expect_same_books(team)
+    for cost in first {
+      trial.act(:spend(ModelExpense { ..cost, day: min(cost.day, today) }))
+    }
+
+    for grant in 0..3 { trial.submit(grant, none, none) }
+    for action in actions { trial.act(action) }
+    trial.expect_same_books()
   })
 }
