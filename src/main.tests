@@ -1,11 +1,11 @@
 // The whole server against the plain model in model.tests.
 import json
-import time { Date }
 import server/scenarios { Reply, kill, move_clock, start }
 import ./model {
   Category, Day, Fils, Funder, Model, ModelExpense, ModelGrant, ModelPart, Place, Rate, Refusals,
   positions,
 }
+import ./model_views { date }
 import ./money { Jod }
 import ./office { Donor, Office, Receipt, Terms, new_donor, with_office }
 
@@ -40,11 +40,6 @@ type Action =
 // The server and the model, side by side. A grant's or an expense's id is one more than its
 // position.
 data Trial { team: Office, south: Donor, model: Model = Model {}, claim_ids: List<Int> = [] }
-
-// The model starts on day 3, and a scene on 2027-03-01.
-fn date(day: Int) -> Text {
-  "{Date.of(2027, 2, 26)?.plus_days(day) else panic("that's a date")}"
-}
 
 fn Trial.donor(self, funder: Funder) -> Donor {
   if funder == :north { @team.north } else { @south }
@@ -183,23 +178,17 @@ fn Trial.decide(edit self, pick: Pick, accepts: Bool, is_own: Bool) {
 }
 
 fn Trial.expect_same_books(self) {
-  for expense in 0..@model.expenses.size {
-    shares = @model.shares
-      .filter(s => s.expense == expense)
-      .map(s => "{Jod.units(s.amount)} {s.stage.name} on {s.grant + 1}")
-    expect @team.shares(expense + 1) == shares.join(", ")
+  model_views.expect_same_expenses(@model, @team)
+  model_views.expect_same_grants(@model, @team.program)
+  model_views.expect_same_unclaimed(@model, @team.director)
+  for days in [0, 2, 90] {
+    model_views.expect_same_lapsing(@model, @team.director, days)
   }
 
-  for at, id in @claim_ids {
-    due = @model.shares
-      .filter(s => s.on_claim == at and s.stage != :disallowed)
-      .sum(s => s.amount + s.amount * @model.claims[at].rate / 10_000)
-    expect @team.director.get("/claims/{id}").json_at("due") == "{Jod.units(due)}"
+  model_views.expect_same_claims(@model, @claim_ids, @team.finance, Funder.all)
+  for funder in Funder.all {
+    model_views.expect_same_claims(@model, @claim_ids, @donor(funder).client, [funder])
   }
-
-  unclaimed = positions(@model.expenses.size).sum(expense => @model.unfunded(expense))
-    + @model.live(s => s.stage == :proposed)
-  expect @team.director.get("/reports/unclaimed").json_at("unclaimed") == "{Jod.units(unclaimed)}"
 }
 
 type Actions = List<Action> where it.size <= 24
