@@ -1,5 +1,6 @@
 // The whole server against the plain model in model.tests.
 import json
+import random { Rng }
 import server/scenarios { Reply, kill, move_clock, start }
 import ./model {
   Category, Day, Fils, Funder, Model, ModelExpense, ModelGrant, ModelPart, Place, Rate, Refusals,
@@ -33,7 +34,7 @@ type Action =
   | submit(grant: Pick, through: Day?, expenses: Picks?)
   | accept(line: Pick)
   | disallow(line: Pick)
-  | decide_as_other_donor(line: Pick)
+  | decide_as_other_donor(line: Pick, accepts: Bool)
   | next_day
   | crash
 
@@ -45,13 +46,14 @@ fn Trial.donor(self, funder: Funder) -> Donor {
   if funder == :north { @team.north } else { @south }
 }
 
-fn expect_answer(reply: Reply, success: Int, refusals: Refusals) {
+fn expect_answer(reply: Reply, success: Int, refusals: Refusals) -> Text {
   answer = if reply.status() == 409 { "409 {reply.text_at("code")}" } else { "{reply.status()}" }
   if refusals.is_empty() { expect answer == "{success}" } else { expect refusals.has(answer) }
+  answer
 }
 
-// Takes the action on both, and compares their answers.
-fn Trial.act(edit self, action: Action) {
+// Takes the action on both, and compares their answers. Returns the server's, if it was asked.
+fn Trial.act(edit self, action: Action) -> Text? {
   (grants, expenses) = (@model.grants.size, @model.expenses.size)
   match action {
     :add_grant(grant) =>
@@ -82,16 +84,16 @@ fn Trial.act(edit self, action: Action) {
     }
     :accept(pick) => @decide(pick, accepts: true, is_own: true)
     :disallow(pick) => @decide(pick, accepts: false, is_own: true)
-    :decide_as_other_donor(pick) => for accepts in [true, false] {
-      @decide(pick, accepts, is_own: false)
-    }
+    :decide_as_other_donor(pick, accepts) => @decide(pick, accepts, is_own: false)
     :next_day => {
       move_clock(24h)
       @model.today += 1
+      none
     }
     :crash => {
       kill()
       start([])
+      none
     }
   }
 }
@@ -109,7 +111,7 @@ fn Trial.terms(self, grant: ModelGrant) -> Terms {
   }
 }
 
-fn Trial.amend(edit self, grant: Int, term: Term) {
+fn Trial.amend(edit self, grant: Int, term: Term) -> Text {
   was = @model.grants[grant]
   amended = match term {
     :first_day(first_day) => ModelGrant { ..was, first_day }
@@ -135,7 +137,7 @@ fn Trial.amend(edit self, grant: Int, term: Term) {
   expect_answer(reply, 200, @model.amend(grant, amended))
 }
 
-fn Trial.divide(edit self, expense: Int, chosen: [PickedPart]) {
+fn Trial.divide(edit self, expense: Int, chosen: [PickedPart]) -> Text {
   var parts = List<ModelPart>(), sent = List<(Int, Jod)>()
   for part in chosen {
     grant = picked(part.grant, @model.grants.size)
@@ -153,20 +155,20 @@ fn Trial.divide(edit self, expense: Int, chosen: [PickedPart]) {
 
 data Selected is json.Json { through: Text?, expense_ids: List<Int>? }
 
-fn Trial.submit(edit self, grant: Int, through: Day?, chosen: List<Int>?) {
+fn Trial.submit(edit self, grant: Int, through: Day?, chosen: List<Int>?) -> Text {
   expense_ids = chosen.map(expenses => expenses.map(expense => expense + 1))
   reply = @team.submit(grant + 1, json.encode(Selected {
     through: through.map(day => date(day)),
     expense_ids,
   }))
 
-  expect_answer(reply, 201, @model.submit(grant, through, chosen))
   if reply.status() == 201 { @claim_ids.push(reply.int_at("id")) }
+  expect_answer(reply, 201, @model.submit(grant, through, chosen))
 }
 
-fn Trial.decide(edit self, pick: Pick, accepts: Bool, is_own: Bool) {
+fn Trial.decide(edit self, pick: Pick, accepts: Bool, is_own: Bool) -> Text? {
   lines = positions(@model.shares.size).filter_map(i => (i, try @model.shares[i].on_claim))
-  if lines.is_empty() { return }
+  if lines.is_empty() { return none }
   (at, on_claim) = lines[picked(pick, lines.size)]
   (id, share) = (@claim_ids[on_claim], @model.shares[at])
   by: Funder = if (@model.grants[share.grant].donor == :north) == is_own { :north } else { :south }
@@ -206,15 +208,109 @@ test "the server agrees with a plain model" (
     today = trial.model.today
     for grant in terms {
       (first_day, last_day) = (grant.first_day % today, max(grant.last_day, today - 1))
-      trial.act(:add_grant(ModelGrant { ..grant, first_day, last_day }))
+      _ = trial.act(:add_grant(ModelGrant { ..grant, first_day, last_day }))
     }
 
     for cost in first {
-      trial.act(:spend(ModelExpense { ..cost, day: min(cost.day, today) }))
+      _ = trial.act(:spend(ModelExpense { ..cost, day: min(cost.day, today) }))
     }
 
-    for grant in 0..3 { trial.submit(grant, none, none) }
-    for action in actions { trial.act(action) }
+    for grant in 0..3 { _ = trial.submit(grant, none, none) }
+    for action in actions { _ = trial.act(action) }
     trial.expect_same_books()
+  })
+}
+
+// ## A long run
+
+fn one_of<T: Copy>(edit rng: Rng, items: [T]) -> T { items[rng.below(items.size)] }
+
+fn likely_grant(edit rng: Rng) -> ModelGrant {
+  ModelGrant {
+    donor: one_of(edit rng, Funder.all),
+    first_day: rng.below(3),
+    last_day: 1 + rng.below(7),
+    only_in: if rng.chance(0.3) { one_of(edit rng, Place.all) } else { none },
+    rate: rng.below(2500),
+    water: 1 + rng.below(400),
+    food: if rng.chance(0.7) { 1 + rng.below(400) } else { none },
+  }
+}
+
+fn likely_expense(edit rng: Rng) -> ModelExpense {
+  (place, category) = (one_of(edit rng, Place.all), one_of(edit rng, Category.all))
+  ModelExpense { day: rng.below(4), place, category, amount: 1 + rng.below(150) }
+}
+
+fn likely_term(edit rng: Rng) -> Term {
+  other = likely_grant(edit rng)
+  match rng.below(5) {
+    0 => :first_day(other.first_day)
+    1 => :last_day(other.last_day)
+    2 => :only_in(other.only_in)
+    3 => :rate(other.rate)
+    else => :budget(one_of(edit rng, Category.all), other.water)
+  }
+}
+
+fn likely_part(edit rng: Rng) -> PickedPart {
+  category = one_of(edit rng, Category.all)
+  PickedPart { grant: rng.below(4), category, amount: 1 + rng.below(40) }
+}
+
+// Mostly the day's work, on recent grants and expenses, so that the books grow.
+fn likely_action(edit rng: Rng) -> Action {
+  pick = rng.below(5)
+  match rng.below(24) {
+    0 => :add_grant(likely_grant(edit rng))
+    1..=3 => :amend(pick, likely_term(edit rng))
+    4..=7 => :spend(likely_expense(edit rng))
+    8..=9 => :propose_again(pick)
+    10..=14 => :divide(pick, List.filled_by(1 + rng.below(2), _ => likely_part(edit rng)))
+    15 => :void(pick)
+    16..=19 => {
+      through: Day? = if rng.chance(0.3) { rng.below(4) } else { none }
+      :submit(pick, through, if rng.chance(0.3) { [rng.below(3)] } else { none })
+    }
+    20 => :accept(pick)
+    21..=22 => :disallow(pick)
+    else => :decide_as_other_donor(pick, rng.chance(0.5))
+  }
+}
+
+// Generated runs are short, and a plain `stet test` makes only a few of them.
+test "the server agrees with the model through a long run that meets every answer" {
+  set_time_limit(5m)
+  with_office(team => {
+    var trial = Trial { team, south: new_donor("South") }
+    var rng = random.new(1)
+    var answers = Set<Text>()
+    for _ in 0..4 { _ = trial.act(:add_grant(likely_grant(edit rng))) }
+    _ = trial.act(:spend(likely_expense(edit rng)))
+
+    for step in 1..=600 {
+      if trial.act(likely_action(edit rng)) is some(answer) { answers.add(answer) }
+      if step % 50 == 0 { trial.expect_same_books() }
+      if step % 200 == 0 { _ = trial.act(:next_day) }
+    }
+
+    expect answers.keys().sorted() == [
+      "200",
+      "201",
+      "400",
+      "404",
+      "409 already_decided",
+      "409 already_disallowed",
+      "409 already_void",
+      "409 claimed",
+      "409 not_proposed",
+      "409 nothing_to_claim",
+      "409 other_category",
+      "409 other_location",
+      "409 outside_dates",
+      "409 over_budget",
+      "409 over_cost",
+      "409 would_exclude",
+    ]
   })
 }
