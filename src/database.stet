@@ -208,5 +208,16 @@ pub Migrations is db.Schema {
       "expect_many_budget_lines",
       "alter table share alter column budget_line_id set (n_distinct = 1000)",
     ),
+    // So a share only becomes a line by an update, which the next rules check.
+    db_rules.on_insert("share_starts_as_a_proposal", "share", "new.status = 'proposed'"),
+    db_rules.on_update(
+      "overhead_is_at_the_grants_rate",
+      "share",
+      """
+        old.status <> 'proposed' or new.status = 'proposed' or new.overhead = (
+          select trunc(new.amount * overhead_percent * 0.01, 3) from donor_grant
+          where id = new.grant_id)
+        """,
+    ),
   ]
 }

@@ -7,6 +7,12 @@ import ./office { Office, Terms, water, with_office }
 
 with scenarios
 
+fn expect_allowed(statement: Sql) {
+  with db.Pool = db.new_pool(), Db = test_db.of_scene() {
+    expect db.execute(db.unchecked<sql.Statement>(statement)) succeeds
+  }
+}
+
 // Expects the database to refuse a statement because of the named constraint or rule.
 fn expect_broken(rule: Str, statement: Sql) {
   with db.Pool = db.new_pool(), Db = test_db.of_scene() {
@@ -75,6 +81,50 @@ test "the database refuses to propose a cost to the grant that disallowed it" {
       """
         insert into share (expense_id, grant_id, budget_line_id, amount, status)
         values (1, 1, 1, 1, 'proposed')
+        """,
+    )
+  })
+}
+
+// Makes a claim of the one share, as another program might.
+fn claiming(overhead: Sql) -> Sql {
+  """
+    with made as (insert into claim (grant_id, number, submitted_by) values (1, 1, 1) returning id)
+    update share
+    set status = 'submitted', claim_id = (select id from made), line_number = 1, overhead = {overhead}
+    """
+}
+
+test "the database takes only the overhead that the grant's rate gives as a line is claimed" {
+  with_a_share(team => {
+    expect team.divide(1, [(1, 33.333)]).status() == 200
+    expect team.finance.patch("/grants/1", `{"overhead_percent":12.5}`).status() == 200
+
+    // The exact share is 4.166625, and the old rate gave 2.333.
+    expect_broken("overhead_is_at_the_grants_rate", claiming("4.167"))
+    expect_broken("overhead_is_at_the_grants_rate", claiming("4.165"))
+    expect_broken("overhead_is_at_the_grants_rate", claiming("2.333"))
+    expect_allowed(claiming("4.166"))
+  })
+}
+
+// A claim has a line of 60, and 10 of a second expense of 20 is proposed.
+fn with_a_line(scene: fn(Office, Int)) {
+  with_a_share(team => {
+    made = team.submit(1).int_at("id")
+    expect team.divide(team.spend(20), [(1, 10)]).status() == 200
+    scene(team, made)
+  })
+}
+
+test "the database refuses to add a line to an old claim" {
+  with_a_line((_, _) => {
+    expect_broken(
+      "share_starts_as_a_proposal",
+      """
+        insert into share
+          (expense_id, grant_id, budget_line_id, amount, status, claim_id, line_number, overhead)
+        select 2, 1, 1, 10, 'submitted', id, 2, 0.7 from claim
         """,
     )
   })
