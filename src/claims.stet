@@ -131,8 +131,8 @@ fn submit(finance: May<ManageMoney>, edit tx: Tx, id: Int, selection: Selection)
     tx.one<Int>("select coalesce(max(number), 0) + 1 from {books.claims()} where grant_id = {id}")
   )
   claim_id = row.required(tx.execute_one<Int>("""
-    insert into {books.claims()} (grant_id, number, submitted_by)
-    values ({id}, {number}, {finance.account_id}) returning id
+    insert into {books.claims()} (grant_id, number, line_count, submitted_by)
+    values ({id}, {number}, {proposed.size}, {finance.account_id}) returning id
     """))
 
   for index, share in proposed {

@@ -219,5 +219,22 @@ pub Migrations is db.Schema {
           where id = new.grant_id)
         """,
     ),
+    // A claim says how many lines it has, and each of those numbers is taken from the start, so
+    // there's no room for another. Older claims have no count, and the rule then allows no number.
+    // An older build doesn't write the count, so it can't make claims.
+    db.step("add_line_count", "alter table claim add column line_count bigint").block_rollback(),
+    db_rules.on_insert(
+      "new_claim_has_all_its_lines",
+      "claim",
+      "new.line_count > 0 and new.line_count = (select count(*) from share where claim_id = new.id)",
+    ),
+    db_rules.on_update(
+      "old_claim_gets_no_more_lines",
+      "share",
+      """
+        old.status <> 'proposed' or new.status = 'proposed' or exists (
+          select 1 from claim where id = new.claim_id and new.line_number between 1 and line_count)
+        """,
+    ),
   ]
 }

@@ -3,7 +3,7 @@ import sql
 import server/db { Db }
 import server/scenarios
 import server/test_db
-import ./office { Office, Terms, water, with_office }
+import ./office { Office, Terms, add_person, water, with_office, with_upgraded_server }
 
 with scenarios
 
@@ -87,11 +87,14 @@ test "the database refuses to propose a cost to the grant that disallowed it" {
 }
 
 // Makes a claim of the one share, as another program might.
-fn claiming(overhead: Sql) -> Sql {
+fn claiming(overhead: Sql = "4.2", line_count: Sql = "1", line_number: Sql = "1") -> Sql {
   """
-    with made as (insert into claim (grant_id, number, submitted_by) values (1, 1, 1) returning id)
+    with made as (
+      insert into claim (grant_id, number, line_count, submitted_by) values (1, 1, {line_count}, 1)
+      returning id)
     update share
-    set status = 'submitted', claim_id = (select id from made), line_number = 1, overhead = {overhead}
+    set status = 'submitted', claim_id = (select id from made), line_number = {line_number},
+      overhead = {overhead}
     """
 }
 
@@ -117,8 +120,16 @@ fn with_a_line(scene: fn(Office, Int)) {
   })
 }
 
+const adding_a_line: Sql = """
+  update share
+  set status = 'submitted', claim_id = (select id from claim), line_number = 2, overhead = 0.7
+  where status = 'proposed'
+  """
+
 test "the database refuses to add a line to an old claim" {
   with_a_line((_, _) => {
+    expect_broken("old_claim_gets_no_more_lines", adding_a_line)
+    expect_broken("claim_is_never_changed", "update claim set line_count = 2")
     expect_broken(
       "share_starts_as_a_proposal",
       """
@@ -127,5 +138,43 @@ test "the database refuses to add a line to an old claim" {
         select 2, 1, 1, 10, 'submitted', id, 2, 0.7 from claim
         """,
     )
+  })
+}
+
+test "the database refuses a claim that leaves room for a later line" {
+  with_a_share(_ => {
+    expect_broken("new_claim_has_all_its_lines", claiming(line_count: "2"))
+    expect_broken("new_claim_has_all_its_lines", claiming(line_count: "2", line_number: "2"))
+    expect_broken("old_claim_gets_no_more_lines", claiming(line_number: "0"))
+    expect_broken(
+      "new_claim_has_all_its_lines",
+      "insert into claim (grant_id, number, line_count, submitted_by) values (1, 1, 0, 1)",
+    )
+    expect_allowed(claiming())
+  })
+}
+
+const first_release_steps = 23
+
+// Its one claim was made at 5%, before the rate was amended.
+const first_release_books: Sql = """
+  insert into donor (name) values ('North');
+  insert into donor_grant (donor_id, name, starts_on, ends_on, locations, overhead_percent)
+  values (1, 'Year', '2027-01-01', '2027-12-31', array['azraq'], 7);
+  insert into budget_line (grant_id, category, budget) values (1, 'water', 100);
+  insert into expense (spent_on, location, category, amount, description, entered_by)
+  values ('2027-02-15', 'azraq', 'water', 70, 'Trucking', 1);
+  insert into claim (grant_id, number, submitted_by) values (1, 1, 1);
+  insert into share
+    (expense_id, grant_id, budget_line_id, amount, status, claim_id, line_number, overhead)
+  values (1, 1, 1, 60, 'submitted', 1, 1, 3), (1, 1, 1, 10, 'proposed', null, null, null)
+  """
+
+test "a claim from the first release takes no more lines, and can still be decided" {
+  with_upgraded_server(first_release_steps, first_release_books, () => {
+    expect_broken("old_claim_gets_no_more_lines", adding_a_line)
+    expect add_person("finance").post("/grants/1/claims", `{}`).int_at("number") == 2
+    expect office.account_of_donor(1, "North").disallow(1, 1).json_at("overhead_reversed")
+      == "3.000"
   })
 }

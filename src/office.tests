@@ -1,6 +1,7 @@
 // What the scenes share. A scene runs the real server beside an empty database, on a simulated
 // network and a clock that starts on 2027-03-01.
 import json { Json }
+import sql
 import server/db { Schema }
 import server/scenarios { Reply, TestClient, as_user }
 import server/test_db
@@ -12,6 +13,12 @@ const admin_token: Str = "the admin's token for tests"
 
 pub fn with_server(scene: fn()) {
   test_db.run(main.main, database.Migrations.steps, settings: ["ADMIN_TOKEN={admin_token}"], scene)
+}
+
+// The database has run only the first `steps` migrations, and has these rows.
+pub fn with_upgraded_server(steps: Int, rows: Sql, scene: fn()) {
+  earlier = database.Migrations.steps[..steps]
+  test_db.run(main.main, earlier, settings: ["ADMIN_TOKEN={admin_token}"], inserts: [rows], scene)
 }
 
 pub fn with_token(name: Str, token: Str) -> TestClient {
@@ -33,6 +40,10 @@ pub data Donor { id: Int, client: TestClient }
 
 pub fn new_donor(name: Str) -> Donor {
   id = admin().post("/donors", json.object().put("name", name).finish()).int_at("id")
+  account_of_donor(id, name)
+}
+
+pub fn account_of_donor(id: Int, name: Str) -> Donor {
   body = json.object().put("name", name).put("role", "donor").put("donor_id", id).finish()
   Donor { id, client: add_account(name, body) }
 }
