@@ -236,5 +236,35 @@ pub Migrations is db.Schema {
           select 1 from claim where id = new.claim_id and new.line_number between 1 and line_count)
         """,
     ),
+    db_rules.on_update(
+      "line_only_moves_forward",
+      "share",
+      """
+        (old.status, new.status) in (
+          ('proposed', 'submitted'), ('submitted', 'accepted'), ('submitted', 'disallowed'),
+          ('accepted', 'disallowed'))
+        or (new.status, new.reason, new.decided_by, new.decided_at)
+          is not distinct from (old.status, old.reason, old.decided_by, old.decided_at)
+        """,
+    ),
+    db.step(
+      "check_decision",
+      """
+        alter table share add constraint line_records_its_decision check (
+          (reason is not null) = (status = 'disallowed')
+            and num_nonnulls(decided_by, decided_at)
+              = case when status in ('accepted', 'disallowed') then 2 else 0 end)
+        """,
+    ),
+    db_rules.on_update(
+      "only_its_donor_decides_a_line",
+      "share",
+      """
+        new.decided_by is null or exists (
+          select 1 from account, donor_grant
+          where account.id = new.decided_by and donor_grant.id = new.grant_id
+            and account.donor_id = donor_grant.donor_id)
+        """,
+    ),
   ]
 }

@@ -3,7 +3,7 @@ import sql
 import server/db { Db }
 import server/scenarios
 import server/test_db
-import ./office { Office, Terms, add_person, water, with_office, with_upgraded_server }
+import ./office { Office, Terms, add_person, new_donor, water, with_office, with_upgraded_server }
 
 with scenarios
 
@@ -68,7 +68,7 @@ test "the database refuses to keep a disallowed line's overhead, or to revive th
     expect team.north.disallow(1, 1).status() == 200
     expect_broken(
       "disallowed_line_is_final",
-      "update share set status = 'accepted', overhead_reversed = 0",
+      "update share set status = 'accepted', overhead_reversed = 0, reason = null",
     )
   })
 }
@@ -176,5 +176,40 @@ test "a claim from the first release takes no more lines, and can still be decid
     expect add_person("finance").post("/grants/1/claims", `{}`).int_at("number") == 2
     expect office.account_of_donor(1, "North").disallow(1, 1).json_at("overhead_reversed")
       == "3.000"
+  })
+}
+
+fn changing_the_line(columns: Sql) -> Sql { "update share set {columns} where line_number = 1" }
+
+test "the database refuses to take back or to alter a decision" {
+  with_a_line((team, made) => {
+    expect team.north.accept(made, 1).status() == 200
+    expect_broken(
+      "line_only_moves_forward",
+      changing_the_line("status = 'submitted', decided_by = null, decided_at = null"),
+    )
+    expect_broken("line_only_moves_forward", changing_the_line("decided_at = '2027-01-01'"))
+
+    expect team.north.disallow(made, 1).status() == 200
+    expect_broken("line_only_moves_forward", changing_the_line("reason = 'A small matter'"))
+
+    _ = office.account_of_donor(team.north.id, "Account 6")
+    expect_broken("line_only_moves_forward", changing_the_line("decided_by = 6"))
+  })
+}
+
+// Account 3 is finance's, 5 is North's and 6 is South's.
+test "the database takes a decision only in the name of the grant's own donor" {
+  with_a_line((_, _) => {
+    _ = new_donor("South")
+    accepted: Sql = "status = 'accepted', decided_at = now()"
+    expect_broken("line_records_its_decision", changing_the_line(accepted))
+    expect_broken("only_its_donor_decides_a_line", changing_the_line("{accepted}, decided_by = 3"))
+    expect_broken("only_its_donor_decides_a_line", changing_the_line("{accepted}, decided_by = 6"))
+    expect_allowed(changing_the_line("{accepted}, decided_by = 5"))
+
+    disallowed: Sql = "status = 'disallowed', overhead_reversed = overhead"
+    expect_broken("line_records_its_decision", changing_the_line(disallowed))
+    expect_allowed(changing_the_line("{disallowed}, reason = 'No receipt'"))
   })
 }
