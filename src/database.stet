@@ -266,5 +266,26 @@ pub Migrations is db.Schema {
             and account.donor_id = donor_grant.donor_id)
         """,
     ),
+    // A claim's line shows these columns of its expense, so to edit one would rewrite the claim.
+    db_rules.on_update(
+      "claimed_expense_is_never_edited",
+      "expense",
+      """
+        (new.spent_on, new.location, new.category, new.description)
+          = (old.spent_on, old.location, old.category, old.description)
+        or not exists (select 1 from share where expense_id = new.id and status <> 'proposed')
+        """,
+    ),
+    db_rules.on_update("grant_keeps_its_donor", "donor_grant", "new.donor_id = old.donor_id"),
+    // `rejected_cost_goes_elsewhere` misses a share that's proposed and claimed in one transaction.
+    db_rules.on_update(
+      "rejected_cost_is_not_claimed_again",
+      "share",
+      """
+        old.status <> 'proposed' or new.status = 'proposed' or not exists (
+          select 1 from share
+          where expense_id = new.expense_id and grant_id = new.grant_id and status = 'disallowed')
+        """,
+    ),
   ]
 }

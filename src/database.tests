@@ -7,18 +7,17 @@ import ./office { Office, Terms, add_person, new_donor, water, with_office, with
 
 with scenarios
 
-fn expect_allowed(statement: Sql) {
+fn send(statement: Sql) {
   with db.Pool = db.new_pool(), Db = test_db.of_scene() {
-    expect db.execute(db.unchecked<sql.Statement>(statement)) succeeds
+    _ = db.execute(db.unchecked<sql.Statement>(statement))
   }
 }
 
+fn expect_allowed(statement: Sql) { expect send(statement) succeeds }
+
 // Expects the database to refuse a statement because of the named constraint or rule.
 fn expect_broken(rule: Str, statement: Sql) {
-  with db.Pool = db.new_pool(), Db = test_db.of_scene() {
-    expect db.execute(db.unchecked<sql.Statement>(statement)) fails e
-      and (e.cause == :constraint(rule) or "{e}".contains(rule))
-  }
+  expect send(statement) fails e and (e.cause == :constraint(rule) or "{e}".contains(rule))
 }
 
 fn with_a_share(scene: fn(Office)) {
@@ -211,5 +210,58 @@ test "the database takes a decision only in the name of the grant's own donor" {
     disallowed: Sql = "status = 'disallowed', overhead_reversed = overhead"
     expect_broken("line_records_its_decision", changing_the_line(disallowed))
     expect_allowed(changing_the_line("{disallowed}, reason = 'No receipt'"))
+  })
+}
+
+test "the database refuses to delete a claim, or to take a line off it" {
+  with_a_line((_, _) => {
+    expect send("delete from claim") fails e and e.cause is :foreign_key(_)
+    expect_broken("claim_is_never_deleted", "with lines as (delete from share) delete from claim")
+
+    // server/db_rules refuses to truncate a table that a rule reads, with this code.
+    expect send("truncate claim, share") fails e and "{e.code}" == "55000"
+    expect_broken(
+      "line_is_never_rewritten",
+      changing_the_line(
+        "status = 'proposed', claim_id = null, line_number = null, overhead = null"
+      ),
+    )
+  })
+}
+
+test "the database refuses to rewrite a claim by way of its expense or its grant" {
+  with_a_line((team, made) => {
+    // A disallowed line needn't be eligible, so no other rule is in the way.
+    expect team.north.disallow(made, 1).status() == 200
+    edits: List<Sql> = [
+      "spent_on = '2027-02-16'",
+      "location = 'zaatari'",
+      "category = 'food'",
+      "description = 'A well'",
+    ]
+    for change in edits {
+      expect_broken("claimed_expense_is_never_edited", "update expense set {change} where id = 1")
+    }
+
+    _ = new_donor("South")
+    expect_broken("grant_keeps_its_donor", "update donor_grant set donor_id = 2")
+  })
+}
+
+test "the database refuses to claim a rejected cost from the same grant in one step" {
+  with_a_line((team, made) => {
+    expect team.north.disallow(made, 1).status() == 200
+    expect_broken(
+      "rejected_cost_is_not_claimed_again",
+      """
+        do $$ begin
+          insert into claim (id, grant_id, number, line_count, submitted_by) values (2, 1, 2, 1, 1);
+          insert into share (expense_id, grant_id, budget_line_id, amount, status)
+          values (1, 1, 1, 60, 'proposed');
+          update share set status = 'submitted', claim_id = 2, line_number = 1, overhead = 4.2
+          where expense_id = 1 and status = 'proposed';
+        end $$
+        """,
+    )
   })
 }
