@@ -12,7 +12,7 @@ import server/verbs { Verbs }
 import ./access { Books, Claims, DonorsView, ManageMoney, May, ReadClaims, Shares }
 import ./fields { Paging }
 import ./grants
-import ./money { Jod, Price }
+import ./money { Jod, Percent, Price }
 import ./standing { Standing }
 
 pub fn add_routes(edit router: http.Router<Text>) {
@@ -135,14 +135,25 @@ fn submit(finance: May<ManageMoney>, edit tx: Tx, id: Int, selection: Selection)
     values ({id}, {number}, {proposed.size}, {finance.account_id}) returning id
     """))
 
-  for index, share in proposed {
+  add_lines(edit tx, books, claim_id, proposed, grant.overhead_percent)
+  Created(row.required(tx.find<Claim>(with_totals(finance.donors_view()), claim_id)))
+}
+
+// The database's rules have a cost for each statement, and each row searches its statement's list.
+const lines_per_statement = 200
+
+fn add_lines(edit tx: Tx, books: Books, claim_id: Int, proposed: [Proposed], rate: Percent) {
+  var added = 0
+  for batch in proposed.chunks(lines_per_statement) {
+    ids = batch.map(share => share.id)
+    overheads = batch.map(share => money.overhead_on(share.amount, rate))
     tx.must_change("""
       update {books.shares()}
-      set status = 'submitted', claim_id = {claim_id}, line_number = {index + 1},
-        overhead = {money.overhead_on(share.amount, grant.overhead_percent)}
-      where id = {share.id}
+      set status = 'submitted', claim_id = {claim_id},
+        line_number = {added} + array_position({ids}::bigint[], id),
+        overhead = ({overheads}::numeric[])[array_position({ids}::bigint[], id)]
+      where id = any({ids})
       """)
+    added += batch.size
   }
-
-  Created(row.required(tx.find<Claim>(with_totals(finance.donors_view()), claim_id)))
 }

@@ -72,3 +72,20 @@ test "claims that are submitted at once never share a line or a number" {
     expect listed.int_at("items.0.number") == 1 and listed.int_at("items.1.number") == 2
   })
 }
+
+test "a claim that takes two statements keeps its lines' order and overhead" {
+  set_time_limit(2m)
+  with_office(team => {
+    grant = team.add_grant(Terms { name: "Camps", overhead_percent: 10 })
+    last = lines_per_statement + 2
+    for number in 1..=last { _ = team.spend(Jod.units(10 * number)) }
+
+    made = team.submit(grant)
+    expect made.int_at("lines") == last
+    for number in [1, last - 2, last - 1, last] {
+      line = team.north.accept(made.int_at("id"), number)
+      expect line.int_at("expense_id") == number
+      expect line.json_at("overhead") == "{Jod.units(number)}"
+    }
+  })
+}
