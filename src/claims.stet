@@ -9,7 +9,7 @@ import server/http { Created }
 import server/row
 import server/row_ids { Id }
 import server/verbs { Verbs }
-import ./access { Books, Claims, DonorsView, ManageMoney, May, ReadClaims, Shares }
+import ./access { Books, Claims, DonorsView, Expenses, ManageMoney, May, ReadClaims }
 import ./fields { Paging }
 import ./grants
 import ./money { Jod, Percent, Price }
@@ -64,11 +64,11 @@ fn show_claim(caller: May<ReadClaims>, id: Int) -> Claim {
   error.found(db.find<Claim>(with_totals(caller.donors_view()), id))
 }
 
-// A share as its donor sees it, which says nothing of who pays for the rest of the expense.
+// A share as its donor sees it, which says nothing of who pays for the rest of the expense. It
+// goes by its number, because gaps in the shares' ids would count those on other grants.
 pub data Line is Json, Row {
-  id: Id<Shares>,
   number: Int,
-  expense_id: Int,
+  expense_id: Id<Expenses>,
   spent_on: Date,
   location: Text,
   category: Text,

@@ -28,7 +28,8 @@ fn disallow(donor: May<DecideClaims>, edit tx: Tx, id: Int, number: Int, why: Ob
 
   // This is the office's business, so none of it goes in the donor's reply.
   books = access.books_for_offer(donor)
-  shares.offer_elsewhere(edit tx, books, expenses.find(edit tx, books, line.expense_id), line.id)
+  expense = expenses.find(edit tx, books, line.expense_id.value)
+  shares.offer_elsewhere(edit tx, books, expense, id, number)
   line
 }
 
@@ -53,7 +54,7 @@ fn decide(
     update {view.lines()}
     set status = {decided.status}, overhead_reversed = {decided.overhead_reversed},
       reason = {reason}, decided_by = {donor.account_id}, decided_at = now()
-    where id = {line.id}
+    where claim_id = {claim_id} and line_number = {number}
     """)
   Line { ..line, standing: format.Flat(decided), reason }
 }

@@ -50,17 +50,17 @@ pub fn account_of_donor(id: Int, name: Str) -> Donor {
 
 pub data Office { program: TestClient, finance: TestClient, director: TestClient, north: Donor }
 
-// Runs a scene with one person in each role, and a donor called North.
-pub fn with_office(scene: fn(Office)) {
-  with_server(() => {
-    scene(Office {
-      program: add_person("program"),
-      finance: add_person("finance"),
-      director: add_person("director"),
-      north: new_donor("North"),
-    })
-  })
+// Adds one person in each role, and a donor called North.
+pub fn new_office() -> Office {
+  Office {
+    program: add_person("program"),
+    finance: add_person("finance"),
+    director: add_person("director"),
+    north: new_donor("North"),
+  }
 }
+
+pub fn with_office(scene: fn(Office)) { with_server(() => scene(new_office())) }
 
 // A grant of North's, for water in two camps. Its fields allow more than the server does.
 pub data Terms is Json {

@@ -57,8 +57,12 @@ pub fn propose(edit tx: Tx, books: Books, expense: Expense, wanted: Amount) {
 
 // Offers a share that has just been disallowed to the other grants. Any more of the expense that
 // was waiting to be claimed from the same grant goes with it. Its other proposals stay as they are.
-pub fn offer_elsewhere(edit tx: Tx, books: Books, expense: Expense, rejected_id: Id<Shares>) {
-  rejected = row.required(tx.find<Share>(books.shares(), rejected_id))
+pub fn offer_elsewhere(edit tx: Tx, books: Books, expense: Expense, claim_id: Int, line: Int) {
+  rejected = row.required(
+    tx.one<Share>(
+      "select * from {books.shares()} where claim_id = {claim_id} and line_number = {line}"
+    )
+  )
   withdrawn = tx.execute_all<Amount>("""
     delete from {books.shares()}
     where expense_id = {expense.id} and grant_id = {rejected.grant_id} and status = 'proposed'
