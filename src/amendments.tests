@@ -33,16 +33,17 @@ test "an amendment can't exclude or uncover what's charged, unless that was disa
     expect team.amend(`{"ends_on":"2026-01-01"}`).status() == 400
     expect team.amend(`{"ends_on":"2027-02-15","budget":{"water":60}}`).status() == 200
 
-    expect team.submit(1).status() == 201 and team.north.disallow(1, 1).status() == 200
+    expect team.north.disallow(team.make_claim(1), 1).status() == 200
     expect team.amend(`{"locations":["zaatari"],"budget":{"water":0}}`).status() == 200
   })
 }
 
 test "the overhead that's reversed is what was claimed, even if the rate has changed" {
   with_office(team => {
-    _ = (team.add_grant(Terms { name: "Camps" }), team.spend(100), team.submit(1))
+    _ = (team.add_grant(Terms { name: "Camps" }), team.spend(100))
+    made = team.make_claim(1)
     expect team.amend(`{"overhead_percent":10}`).status() == 200
-    expect team.north.disallow(1, 1).json_at("overhead_reversed") == "7.000"
+    expect team.north.disallow(made, 1).json_at("overhead_reversed") == "7.000"
     _ = team.spend(100)
     expect team.submit(1).json_at("overhead") == "10.000"
   })

@@ -1,4 +1,5 @@
 // Numbered claims, which finance makes out of a grant's proposed shares.
+import clock
 import error
 import format
 import json { Json }
@@ -57,7 +58,7 @@ data Filter is http.Query { grant_id: Int? = none }
 fn list_claims(caller: May<ReadClaims>, filter: Filter, paging: Paging) -> Page<Claim> {
   var rows = with_totals(caller.donors_view())
   if filter.grant_id is some(grant_id) { rows = rows.where("grant_id = {grant_id}") }
-  db.page<Claim>(rows, "id", paging.page())
+  db.page<Claim>(rows, "submitted_at, grant_id, number", paging.page())
 }
 
 fn show_claim(caller: May<ReadClaims>, id: Int) -> Claim {
@@ -121,6 +122,10 @@ fn selected(edit tx: Tx, books: Books, grant_id: Int, selection: Selection) -> L
   found
 }
 
+// Gaps in a sequence would show a donor when others were sent a claim. A client's JSON numbers keep
+// 15 digits exactly.
+fn new_claim_id() -> Int { 1 + clock.random_id(999_999_999_999_999) }
+
 fn submit(finance: May<ManageMoney>, edit tx: Tx, id: Int, selection: Selection) -> Created<Claim> {
   books = finance.books()
   grant = grants.find(edit tx, books, id)
@@ -130,10 +135,11 @@ fn submit(finance: May<ManageMoney>, edit tx: Tx, id: Int, selection: Selection)
   number = row.required(
     tx.one<Int>("select coalesce(max(number), 0) + 1 from {books.claims()} where grant_id = {id}")
   )
-  claim_id = row.required(tx.execute_one<Int>("""
-    insert into {books.claims()} (grant_id, number, line_count, submitted_by)
-    values ({id}, {number}, {proposed.size}, {finance.account_id}) returning id
-    """))
+  claim_id = new_claim_id()
+  tx.execute("""
+    insert into {books.claims()} (id, grant_id, number, line_count, submitted_by)
+    values ({claim_id}, {id}, {number}, {proposed.size}, {finance.account_id})
+    """)
 
   add_lines(edit tx, books, claim_id, proposed, grant.overhead_percent)
   Created(row.required(tx.find<Claim>(with_totals(finance.donors_view()), claim_id)))

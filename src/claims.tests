@@ -48,13 +48,14 @@ test "each grant numbers its own claims, and a donor sees only its own" {
     _ = team.add_grant(Terms { name: "First", budget: water(10) })
     _ = team.add_grant(Terms { name: "Second", donor_id: south.id })
     _ = team.spend(30)
-    expect team.submit(1).int_at("number") == 1 and team.submit(2).int_at("number") == 1
+    first = team.submit(1)
+    expect first.int_at("number") == 1 and team.submit(2).int_at("number") == 1
 
     seen = south.client.get("/claims")
     expect seen.int_at("items.size") == 1 and seen.text_at("items.0.grant_name") == "Second"
     expect south.client.get("/claims?grant_id=1").int_at("items.size") == 0
-    expect south.client.get("/claims/1").status() == 404
-    expect south.client.get("/claims/1/lines").status() == 404
+    expect south.client.get("/claims/{first.int_at("id")}").status() == 404
+    expect south.client.get("/claims/{first.int_at("id")}/lines").status() == 404
     expect team.director.get("/claims").int_at("items.size") == 2
     expect team.director.get("/claims?grant_id=2").int_at("items.size") == 1
   })
@@ -94,9 +95,28 @@ test "a claim that takes two statements keeps its lines' order and overhead" {
 test "a line shows its own share of an expense, and nothing more" {
   with_office(team => {
     _ = (team.add_grant(Terms { name: "Camps", budget: water(100) }), team.spend(250))
-    expect team.north.accept(team.submit(1).int_at("id"), 1).body
+    expect team.north.accept(team.make_claim(1), 1).body
       == `{"number":1,"expense_id":1,"spent_on":"2027-02-15","location":"azraq","category":"water",`
         + `"description":"Water trucking","status":"accepted","cost":100.000,"overhead":7.000,`
         + `"overhead_reversed":0.000}`
+  })
+}
+
+test "claims are listed in the order that they were made, a page at a time" {
+  with_office(team => {
+    _ = (team.add_grant(Terms { name: "First" }), team.add_grant(Terms { name: "Second" }))
+    made = [2, 1, 1, 2, 1].map(grant => {
+      _ = team.divide(team.spend(1), [(grant, 1)])
+      team.make_claim(grant)
+    })
+
+    var page = team.north.client.get("/claims?limit=1")
+    for index, id in made {
+      if index > 0 {
+        page = team.north.client.get("/claims?limit=1&after={page.text_at("next")}")
+      }
+
+      expect page.int_at("items.0.id") == id
+    }
   })
 }

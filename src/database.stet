@@ -287,5 +287,9 @@ pub Migrations is db.Schema {
           where expense_id = new.expense_id and grant_id = new.grant_id and status = 'disallowed')
         """,
     ),
+    db.step(
+      "index_claim_by_time",
+      "create unique index claim_by_time on claim (submitted_at, grant_id, number)",
+    ),
   ]
 }

@@ -62,9 +62,9 @@ test "the database refuses to rewrite a claim, or to skip a number" {
 
 test "the database refuses to keep a disallowed line's overhead, or to revive the line" {
   with_a_share(team => {
-    expect team.submit(1).status() == 201
+    made = team.make_claim(1)
     expect_broken("disallowing_reverses_overhead", "update share set status = 'disallowed'")
-    expect team.north.disallow(1, 1).status() == 200
+    expect team.north.disallow(made, 1).status() == 200
     expect_broken(
       "disallowed_line_is_final",
       "update share set status = 'accepted', overhead_reversed = 0, reason = null",
@@ -74,7 +74,7 @@ test "the database refuses to keep a disallowed line's overhead, or to revive th
 
 test "the database refuses to propose a cost to the grant that disallowed it" {
   with_a_share(team => {
-    expect team.submit(1).status() == 201 and team.north.disallow(1, 1).status() == 200
+    expect team.north.disallow(team.make_claim(1), 1).status() == 200
     expect_broken(
       "rejected_cost_goes_elsewhere",
       """
@@ -113,7 +113,7 @@ test "the database takes only the overhead that the grant's rate gives as a line
 // A claim has a line of 60, and 10 of a second expense of 20 is proposed.
 fn with_a_line(scene: fn(Office, Int)) {
   with_a_share(team => {
-    made = team.submit(1).int_at("id")
+    made = team.make_claim(1)
     expect team.divide(team.spend(20), [(1, 10)]).status() == 200
     scene(team, made)
   })

@@ -70,9 +70,10 @@ test "a void expense gives its money back, and can't be funded again" {
 
 test "an expense can't be voided while a claim for it is live" {
   with_office(team => {
-    _ = (team.add_grant(Terms { name: "Camps" }), team.spend(100), team.submit(1))
+    _ = (team.add_grant(Terms { name: "Camps" }), team.spend(100))
+    made = team.make_claim(1)
     expect team.finance.post("/expenses/1/void", "").text_at("code") == "claimed"
-    expect team.north.disallow(1, 1).status() == 200
+    expect team.north.disallow(made, 1).status() == 200
     expect shares_in(team.finance.post("/expenses/1/void", "")) == "100.000 disallowed on 1"
   })
 }

@@ -114,6 +114,13 @@ pub fn Office.submit(self, grant_id: Int, selection: Str = `{}`) -> Reply {
   @finance.post("/grants/{grant_id}/claims", selection)
 }
 
+// Claims all that's proposed on a grant, and returns the claim's id.
+pub fn Office.make_claim(self, grant_id: Int) -> Int {
+  made = @submit(grant_id)
+  expect made.status() == 201
+  made.int_at("id")
+}
+
 pub fn Donor.accept(self, claim_id: Int, line: Int) -> Reply {
   @client.post("/claims/{claim_id}/lines/{line}/accept", "")
 }

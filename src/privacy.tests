@@ -40,9 +40,15 @@ fn expect_hidden(
 
 fn spend(team: Office, amount: Jod) -> Reply { team.enter(Receipt { amount }) }
 
-test "a donor can't tell that an expense was divided, or what it cost in all" {
+test "a donor can't tell that there was more to an expense, which another donor was asked for" {
   set_time_limit(5m)
-  expect_hidden((team, _) => spend(team, 500), (team, _) => spend(team, 60))
+  expect_hidden(
+    (team, _) => spend(team, 60),
+    (team, south) => {
+      _ = spend(team, 500)
+      south.accept(team.make_claim(2), 1)
+    },
+  )
 }
 
 test "a donor can't tell whether another grant took the cost that it rejected" {

@@ -17,7 +17,7 @@ fn with_two_grants(scene: fn(Office)) {
 test "a new proposal takes in a new grant, and leaves what's claimed alone" {
   with_two_grants(team => {
     expect team.divide(1, [(1, 30)]).json_at("unfunded") == "70.000"
-    expect team.submit(1).status() == 201
+    made = team.make_claim(1)
     _ = team.add_grant(Terms { name: "Soonest", ends_on: "2027-03-31", budget: water(50) })
 
     for _ in 0..2 {
@@ -26,7 +26,7 @@ test "a new proposal takes in a new grant, and leaves what's claimed alone" {
     }
 
     // The 20 that were waiting for grant 1 leave it along with the 30 that it rejects.
-    expect team.north.disallow(1, 1).status() == 200
+    expect team.north.disallow(made, 1).status() == 200
     expect team.shares(1) == "30.000 disallowed on 1, 50.000 proposed on 3, 50.000 proposed on 2"
     expect team.divide(1, [(1, 1)]).text_at("code") == "already_disallowed"
   })

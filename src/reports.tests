@@ -9,7 +9,7 @@ test "the director sees what's waiting to be claimed, and what no grant is payin
       == `{"spent":0.000,"unclaimed":0.000,"proposed":[],"unfunded":[]}`
 
     grant = team.add_grant(Terms { name: "Camps" })
-    _ = (team.spend(100), team.spend(20), team.submit(grant), team.north.disallow(1, 2))
+    _ = (team.spend(100), team.spend(20), team.north.disallow(team.make_claim(grant), 2))
     _ = (team.spend(3), team.spend(4))
     _ = team.enter(Receipt { amount: 0.5, category: "food", spent_on: "2027-01-09" })
     expect team.program.post("/expenses/{team.spend(500)}/void", "").status() == 200
