@@ -14,7 +14,7 @@ import ./access { Books, Claims, DonorsView, Expenses, ManageMoney, May, ReadCla
 import ./fields { Paging }
 import ./grants
 import ./money { Jod, Percent, Price }
-import ./standing { Standing }
+import ./standing { Standing, Totals }
 
 pub fn add_routes(edit router: http.Router<Text>) {
   router.change("POST /grants/:id/claims", submit)
@@ -23,7 +23,7 @@ pub fn add_routes(edit router: http.Router<Text>) {
   router.query("GET /claims/:id/lines", list_lines)
 }
 
-data Claim is Json, Row {
+data StoredClaim is Json, Row {
   id: Id<Claims>,
   grant_id: Int,
   grant_name: Text,
@@ -31,17 +31,19 @@ data Claim is Json, Row {
   submitted_at: Moment,
   lines: Int,
   undecided_lines: Int,
-  cost: Jod,
-  overhead: Jod,
-  cost_disallowed: Jod,
-  overhead_reversed: Jod,
-  due: Jod,
+  totals: format.Flat<Totals>,
 }
 
-fn with_totals(view: DonorsView) -> sql.Rows<Claim> {
+data Claim is Json { stored: format.Flat<StoredClaim>, due: Jod }
+
+fn with_due(take stored: StoredClaim) -> Claim {
+  due = stored.totals.value.due()
+  Claim { stored: format.Flat(stored), due }
+}
+
+fn with_totals(view: DonorsView) -> sql.Rows<StoredClaim> {
   """
-    select claim.*, donor_grant.name as grant_name, totals.*,
-      cost + overhead - cost_disallowed - overhead_reversed as due
+    select claim.*, donor_grant.name as grant_name, totals.*
     from {view.claims()} join {view.grants()} on donor_grant.id = claim.grant_id, lateral (
       select count(*) as lines,
         count(*) filter (where status = 'submitted') as undecided_lines,
@@ -58,11 +60,12 @@ data Filter is http.Query { grant_id: Int? = none }
 fn list_claims(caller: May<ReadClaims>, filter: Filter, paging: Paging) -> Page<Claim> {
   var rows = with_totals(caller.donors_view())
   if filter.grant_id is some(grant_id) { rows = rows.where("grant_id = {grant_id}") }
-  db.page<Claim>(rows, "submitted_at, grant_id, number", paging.page())
+  page = db.page<StoredClaim>(rows, "submitted_at, grant_id, number", paging.page())
+  Page { items: page.items.map(stored => with_due(stored)), next: page.next }
 }
 
 fn show_claim(caller: May<ReadClaims>, id: Int) -> Claim {
-  error.found(db.find<Claim>(with_totals(caller.donors_view()), id))
+  with_due(error.found(db.find<StoredClaim>(with_totals(caller.donors_view()), id)))
 }
 
 // A share as its donor sees it, which says nothing of who pays for the rest of the expense. It
@@ -142,7 +145,8 @@ fn submit(finance: May<ManageMoney>, edit tx: Tx, id: Int, selection: Selection)
     """)
 
   add_lines(edit tx, books, claim_id, proposed, grant.overhead_percent)
-  Created(row.required(tx.find<Claim>(with_totals(finance.donors_view()), claim_id)))
+  stored = row.required(tx.find<StoredClaim>(with_totals(finance.donors_view()), claim_id))
+  Created(with_due(stored))
 }
 
 // The database's rules have a cost for each statement, and each row searches its statement's list.
