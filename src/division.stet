@@ -26,6 +26,7 @@ pub fn propose(cost: Cost, wanted: Amount, sources: [Source]) -> List<Part> {
   // hasn't got.
   claim total(result) <= wanted.units
   claim every part in result { sources.has(part.source) and may_pay(part.source, cost) }
+  claim every part in result { part.amount <= part.source.room }
   claim every line: Int { taken_from(line, result) <= room_in(line, sources) }
 
   // The office isn't left to pay while a grant could.
@@ -37,6 +38,17 @@ pub fn propose(cost: Cost, wanted: Amount, sources: [Source]) -> List<Part> {
   claim every part in result {
     every source in sources {
       if may_pay(source, cost) and source.ends_on < part.source.ends_on {
+        is_filled(source, result)
+      }
+    }
+  }
+
+  // Nor while an older one that ends on the same day could.
+  claim every part in result {
+    every source in sources {
+      if may_pay(source, cost)
+          and source.ends_on == part.source.ends_on
+          and source.grant_id < part.source.grant_id {
         is_filled(source, result)
       }
     }

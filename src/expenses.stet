@@ -36,6 +36,10 @@ pub data Expense is Json, Row {
 }
 
 pub fn Expense.cost(self) -> Cost {
+  claim result.spent_on == @spent_on
+    and result.location == @location
+    and result.category == @category
+
   Cost { spent_on: @spent_on, location: @location, category: @category }
 }
 

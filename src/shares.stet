@@ -8,7 +8,7 @@ import server/row_ids { Id }
 import ./access { Books, Shares }
 import ./balances
 import ./division { Part }
-import ./eligibility { Source }
+import ./eligibility { Source, may_pay }
 import ./expenses { Expense }
 import ./money { Amount, Price }
 
@@ -79,6 +79,11 @@ pub fn withdraw_proposals(edit tx: Tx, books: Books, expense: Expense) -> Amount
 
 // Adds to what the expense already has proposed.
 pub fn save(edit tx: Tx, books: Books, expense: Expense, parts: [Part]) {
+  // So a route can't save a division that it hasn't checked, or that was made for another cost.
+  proved require every part in parts {
+    may_pay(part.source, expense.cost()) and part.amount <= part.source.room
+  }
+
   for part in parts {
     tx.execute("""
       insert into {books.shares()} (expense_id, grant_id, budget_line_id, amount, status)
