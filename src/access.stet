@@ -167,6 +167,8 @@ pub fn may_void(caller: May<VoidExpenses>, entered_by: Int) -> Bool {
 pub check Books {}
 
 pub fn May.books<J: Job>(self) -> Books {
+  claim fails == (@role == :donor)
+
   if @role == :donor { fail error.forbidden("A donor may not do that.") }
   Books {}
 }
@@ -187,6 +189,8 @@ pub fn Books.claims(self) -> Table<Claims> { Claims.rows() }
 pub check DonorsView { donor_account: Int? }
 
 pub fn May.donors_view<J: Job>(self) -> DonorsView {
+  claim if @role == :donor { result.donor_account == @account_id }
+
   DonorsView { donor_account: if @role == :donor { @account_id } else { none } }
 }
 

@@ -24,6 +24,16 @@ fn accept(donor: May<DecideClaims>, edit tx: Tx, id: Int, number: Int) -> Line {
 data Objection is Json { reason: Remark }
 
 fn disallow(donor: May<DecideClaims>, edit tx: Tx, id: Int, number: Int, why: Objection) -> Line {
+  // No cost is disallowed without being offered again, and the offer makes no difference to the
+  // reply.
+  claim if succeeds {
+    shares.offer_elsewhere(claim_id: id, line: number) returned _
+  }
+
+  claim if succeeds {
+    any decide(_, _, _, _, _, _) returned decided { identical(result, decided) }
+  }
+
   line = decide(edit tx, donor, id, number, :disallow, why.reason)
 
   // This is the office's business, so none of it goes in the donor's reply.

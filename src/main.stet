@@ -21,6 +21,9 @@ import ./expenses
 import ./grants
 import ./donors
 
+// Only a disallowance opens the office's books during a donor's request.
+claim never uses access.books_for_offer except [decisions.disallow]
+
 fn add_routes(edit router: http.Router<Text>) {
   accounts.add_routes(edit router)
   donors.add_routes(edit router)
