@@ -38,6 +38,17 @@ test "an amendment can't exclude or uncover what's charged, unless that was disa
   })
 }
 
+test "an amendment can't exclude or uncover a line that's submitted or accepted" {
+  is_accepted = each(false, true)
+  with_office(team => {
+    _ = (team.add_grant(Terms { name: "Camps" }), team.spend(60))
+    made = team.make_claim(1)
+    if is_accepted { expect team.north.accept(made, 1).status() == 200 }
+    expect team.amend(`{"locations":["zaatari"]}`).text_at("code") == "would_exclude"
+    expect team.amend(`{"budget":{"water":59.999}}`).text_at("code") == "over_budget"
+  })
+}
+
 test "the overhead that's reversed is what was claimed, even if the rate has changed" {
   with_office(team => {
     _ = (team.add_grant(Terms { name: "Camps" }), team.spend(100))
