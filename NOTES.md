@@ -9,6 +9,7 @@ SPEC.md is a short brief. Each of these is what the program does until the owner
 - **May a rejected cost go to another grant of the same donor?** Yes. Only the grant that disallowed it is ruled out.
 - **Does someone have to approve a proposal?** Only by claiming it. Until then finance may change it.
 - **Are any grants in another currency?** No. Every amount is in Jordanian dinars, to the fils.
+- **May a donor tell roughly how many expenses and grants the office has?** Yes. A claim shows its grant's id and its expenses' ids, which count up across all donors. They don't depend on how any expense is funded.
 
 ## Rules that must always hold
 1. The live claims for an expense never add up to more than it cost. A claim's line is live unless it has been disallowed.
@@ -16,8 +17,10 @@ SPEC.md is a short brief. Each of these is what the program does until the owner
 3. Disallowing a cost also reverses the overhead claimed on it.
 4. No budget line is charged more than the donor put in it.
 5. The service proposes the grant that ends soonest first, and offers a rejected cost to the other eligible grants, never to the one that rejected it.
-6. A grant's claims are numbered 1, 2, 3 with no gap or repeat, and what was claimed is never rewritten.
+6. A grant's claims are numbered 1, 2, 3 with no gap or repeat, and what was claimed is never rewritten. A claim never gains or loses a line, and a decision stands, except that an accepted line may be disallowed.
 7. Only a grant's own donor decides on its claims, and no donor sees another's.
+8. A donor sees nothing of an expense's other funding, not even by a gap in ids.
+9. A line's overhead is its grant's rate at the time of claiming, rounded down to the fils.
 
 ## Other rules
 - A grant's first and last days are both inside it.
@@ -27,9 +30,7 @@ SPEC.md is a short brief. Each of these is what the program does until the owner
 - A proposal holds its money in the budget line, so expenses get a line's money in the order that they're entered.
 - Of two grants that end on the same day, the one that was recorded first is used first.
 - An expense that no grant can take is still recorded, as unfunded.
-- Overhead is worked out for each line as it's claimed, and rounded down to the fils.
 - A claim can't be edited or withdrawn. To undo a line, its donor disallows it.
-- A donor sees its own claims and their lines, and nothing of an expense's other funding.
 - A donor may disallow a line that it had accepted, as after an audit. A disallowed line is final, and its money goes back to the budget line.
 - Once a grant has disallowed any of an expense, it's offered no more of it, and what was still proposed on it is offered elsewhere too. Its other lines for that expense stay for the donor to decide.
 - A new grant, or money that comes free, doesn't move other expenses' proposals or fund them by itself. Finance asks for a new proposal.
