@@ -1,4 +1,5 @@
-import server/scenarios { anonymous }
+import tasks
+import server/scenarios { anonymous, wait }
 import ./office { add_person, admin, with_server, with_token }
 
 with scenarios
@@ -30,5 +31,19 @@ test "a token stops working once it's replaced or revoked" {
 
     expect admin().delete("/accounts/2/token").status() == 204
     expect second.post("/accounts", body).status() == 401
+  })
+}
+
+test "a request that's held open can't win back a token that was revoked meanwhile" {
+  with_server(() => {
+    leaver = add_person("admin").with_slow_body(1s)
+    (held, revoked) = tasks.all(
+      () => leaver.post("/accounts/2/token", `{}`),
+      () => {
+        wait(500ms)
+        admin().delete("/accounts/2/token")
+      },
+    )
+    expect revoked.status() == 204 and held.status() == 401
   })
 }
