@@ -1,7 +1,10 @@
+import tasks
 import server/access_test { Customer }
 import server/request_search
-import server/scenarios { anonymous }
-import ./office { Office, Receipt, Terms, add_person, admin, new_donor, with_office, with_server }
+import server/scenarios { anonymous, served_routes, wait }
+import ./office {
+  Office, Receipt, Terms, add_person, admin, new_donor, with_office, with_server, with_token,
+}
 import ./money
 
 with scenarios
@@ -41,6 +44,38 @@ test "each route lets in just its own roles" {
       expect anonymous().call(method, path, "").status() == 401
       let_in = Role.all.filter(role => people[Int(role)].call(method, path, "").status() != 403)
       expect let_in.map(role => role.name).join(" ") == roles
+    }
+  })
+}
+
+test "the table of routes leaves none out" {
+  with_server(() => {
+    served = served_routes().map(((method, path)) => {
+      "{method} {path.replace(":id", "99").replace(":number", "1")}"
+    })
+
+    listed = routes.map(((method, path, _)) => "{method} {path}")
+    expect served.sorted() == (listed + ["GET /healthz"]).sorted()
+  })
+}
+
+test "no route serves a request whose token was revoked or replaced while it was being sent" {
+  ending = each("DELETE", "POST")
+  with_office(_ => {
+    for (method, path, roles) in routes {
+      // `new_office` has added accounts 2 to 5, in this order.
+      (id, role) = [(2, "program"), (3, "finance"), (4, "director"), (5, "donor")].first_where(
+        ((_, name)) => roles.contains(name)
+      ) else (1, "admin")
+      token = admin().post("/accounts/{id}/token", "").text_at("token")
+      (held, _) = tasks.all(
+        () => with_token(role, token).with_slow_body(1s).call(method, path, `{}`),
+        () => {
+          wait(500ms)
+          admin().call(ending, "/accounts/{id}/token", "")
+        },
+      )
+      expect "{method} {path}: {held.status()}" == "{method} {path}: 401"
     }
   })
 }
