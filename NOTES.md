@@ -23,6 +23,7 @@ SPEC.md is a short brief. Each of these is what the program does until the owner
 9. A line's overhead is its grant's rate at the time of claiming, rounded down to the fils.
 
 ## Other rules
+- A token that's revoked or replaced stops working at once, even for a request that it had already begun to send.
 - A grant's first and last days are both inside it.
 - A grant's locations are matched exactly. One place doesn't contain another, so a grant for a governorate lists each of its sites.
 - Two donors can't share a name, and nor can two grants of one donor.

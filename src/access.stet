@@ -6,6 +6,7 @@ import json { Json }
 import keys
 import sql { Row }
 import server/auth
+import server/db { Tx }
 import server/http { SignedIn }
 import server/row_ids
 import server/tables
@@ -19,24 +20,41 @@ pub Role is Json
 pub Role is Row
 
 // The first migration adds this account, which is an admin.
-const admin_id: Str = "1"
+const admin_id = 1
 
 data TokenOwner is Row { id: Int, role: Role }
 
-// The admin's token is a setting. Every other is stored, as its hash.
-pub fn sign_in(request: http.SignInRequest, admin_token: keys.Key) -> auth.SignIn<Text> {
+// Whose token a request came with. The admin's is a setting. Every other is stored, as its hash.
+pub type Bearer { account_id: Int, token_hash: [u8; 32]? }
+
+fn Bearer.id(self) -> Text { "{@account_id}" }
+
+pub fn sign_in(request: http.SignInRequest, admin_token: keys.Key) -> auth.SignIn<Bearer> {
   proof = auth.verify_key("ADMIN_TOKEN", request.bearer(), admin_token) catch e {
     return auth.key_unavailable(e)
   }
 
   if proof is not none {
-    return auth.by_proof_lookup(proof, _ => :found(copy admin_id, Int(Role.admin)))
+    admin = Bearer { account_id: admin_id, token_hash: none }
+    return auth.by_proof_lookup_with_id(proof, _ => :found(admin, Int(Role.admin)), by => by.id())
   }
 
-  auth.by_hash(request.bearer(), hash => {
-    owner = Accounts.whole().find_by_token<TokenOwner>("token_hash", hash) else return :unknown
-    :found("{owner.id}", Int(owner.role))
-  })
+  auth.by_hash_with_id(
+    request.bearer(),
+    hash => {
+      owner = Accounts.whole().find_by_token<TokenOwner>("token_hash", hash) else return :unknown
+      :found(Bearer { account_id: owner.id, token_hash: hash }, Int(owner.role))
+    },
+    by => by.id(),
+  )
+}
+
+// `sign_in` runs as soon as a request's headers have come, and the token may have ended since.
+fn Bearer.check_token(self, edit tx: Tx) {
+  hash = @token_hash else return
+  if tx.one<Int>("select id from {Accounts.rows()} where token_hash = {hash}") is none {
+    fail error.new(401, "That token has been revoked.")
+  }
 }
 
 // The roles that may do one job.
@@ -72,13 +90,14 @@ pub ReadReports is Job { roles = [:finance, :director] }
 // A handler's first parameter: someone whose role may do the job J. Anyone else gets 403.
 pub check May<J: Job> { pub readonly account_id: Int, pub readonly role: Role }
 
-pub May<J: Job> is verbs.Caller<Text> {
+pub May<J: Job> is verbs.Caller<Bearer> {
   checks = Role.all.filter(role => not J.roles.has(role)).map(role => role.name)
 
-  fn admit(take by: SignedIn<Text>, _given: (), edit _tx: verbs.NoDatabase) -> May<J> {
+  fn admit(take by: SignedIn<Bearer>, _given: (), edit tx: Tx) -> May<J> {
     role = Role.all[by.role]
     if not J.roles.has(role) { fail error.forbidden("Your role may not do that.") }
-    May<J> { account_id: by.id.to_int() else panic("sign_in gives a row's id"), role }
+    by.id.check_token(edit tx)
+    May<J> { account_id: by.id.account_id, role }
   }
 }
 

@@ -5,12 +5,12 @@ import time { Date }
 import server/db { Tx }
 import server/http
 import server/verbs { Verbs }
-import ./access { Books, ManageMoney, May }
+import ./access { Bearer, Books, ManageMoney, May }
 import ./balances
 import ./grants { Budget, Grant, GrantView, Locations }
 import ./money { Percent }
 
-pub fn add_routes(edit router: http.Router<Text>) { router.change("PATCH /grants/:id", amend) }
+pub fn add_routes(edit router: http.Router<Bearer>) { router.change("PATCH /grants/:id", amend) }
 
 // What's left out stays as it is, and so do the categories that `budget` doesn't name.
 data Amendment {

@@ -10,13 +10,13 @@ import server/http { Created }
 import server/row
 import server/row_ids { Id }
 import server/verbs { Verbs }
-import ./access { Books, Claims, DonorsView, Expenses, ManageMoney, May, ReadClaims }
+import ./access { Bearer, Books, Claims, DonorsView, Expenses, ManageMoney, May, ReadClaims }
 import ./fields { Paging }
 import ./grants
 import ./money { Jod, Percent, Price }
 import ./standing { Standing, Totals }
 
-pub fn add_routes(edit router: http.Router<Text>) {
+pub fn add_routes(edit router: http.Router<Bearer>) {
   router.change("POST /grants/:id/claims", submit)
   router.read("GET /claims", list_claims)
   router.read("GET /claims/:id", show_claim)

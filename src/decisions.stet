@@ -5,14 +5,14 @@ import json { Json }
 import server/db { Tx }
 import server/http
 import server/verbs { Verbs }
-import ./access { DecideClaims, May }
+import ./access { Bearer, DecideClaims, May }
 import ./claims { Line }
 import ./expenses
 import ./fields { Remark }
 import ./shares
 import ./standing { Decision }
 
-pub fn add_routes(edit router: http.Router<Text>) {
+pub fn add_routes(edit router: http.Router<Bearer>) {
   router.change("POST /claims/:id/lines/:number/accept", accept)
   router.change("POST /claims/:id/lines/:number/disallow", disallow)
 }

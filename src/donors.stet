@@ -6,10 +6,10 @@ import server/db { Page, Tx }
 import server/http { Created }
 import server/row_ids { Id }
 import server/verbs { Verbs }
-import ./access { Donors, ListDonors, ManageAccounts, May }
+import ./access { Bearer, Donors, ListDonors, ManageAccounts, May }
 import ./fields { Name, Paging }
 
-pub fn add_routes(edit router: http.Router<Text>) {
+pub fn add_routes(edit router: http.Router<Bearer>) {
   router.change("POST /donors", add_donor)
   router.read("GET /donors", list_donors)
 }

@@ -9,7 +9,7 @@ import server/http { Created }
 import server/row
 import server/row_ids { Id }
 import server/verbs { Verbs }
-import ./access { Books, EnterExpenses, Expenses, May, ReadBooks, VoidExpenses }
+import ./access { Bearer, Books, EnterExpenses, Expenses, May, ReadBooks, VoidExpenses }
 import ./balances { ExpenseBalance }
 import ./calendar
 import ./eligibility { Cost }
@@ -17,7 +17,7 @@ import ./fields { Code, Paging, Remark }
 import ./money { Price }
 import ./shares { Share }
 
-pub fn add_routes(edit router: http.Router<Text>) {
+pub fn add_routes(edit router: http.Router<Bearer>) {
   router.change("POST /expenses", enter_expense)
   router.read("GET /expenses", list_expenses)
   router.query("GET /expenses/:id", show_expense)

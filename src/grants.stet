@@ -8,13 +8,13 @@ import server/db { Page, Tx }
 import server/http { Created }
 import server/row_ids { Id }
 import server/verbs { Verbs }
-import ./access { Books, Grants, ManageMoney, May, ReadBooks }
+import ./access { Bearer, Books, Grants, ManageMoney, May, ReadBooks }
 import ./balances { LineBalance }
 import ./donors
 import ./fields { Code, Name, Paging }
 import ./money { Amount, Percent }
 
-pub fn add_routes(edit router: http.Router<Text>) {
+pub fn add_routes(edit router: http.Router<Bearer>) {
   router.change("POST /grants", add_grant)
   router.read("GET /grants", list_grants)
   router.query("GET /grants/:id", show_grant)

@@ -9,7 +9,7 @@ import system
 import server/config
 import server/db { Db, Tx }
 import server/http
-import ./access
+import ./access { Bearer }
 import ./accounts
 import ./database
 import ./reports
@@ -24,7 +24,7 @@ import ./donors
 // Only a disallowance opens the office's books during a donor's request.
 claim never uses access.books_for_offer except [decisions.disallow]
 
-fn add_routes(edit router: http.Router<Text>) {
+fn add_routes(edit router: http.Router<Bearer>) {
   accounts.add_routes(edit router)
   donors.add_routes(edit router)
   grants.add_routes(edit router)

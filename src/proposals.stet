@@ -4,14 +4,14 @@ import json { Json }
 import server/db { Tx }
 import server/http
 import server/verbs { Verbs }
-import ./access { ManageMoney, May }
+import ./access { Bearer, ManageMoney, May }
 import ./division { Part, Refusal }
 import ./eligibility { Source }
 import ./expenses { ExpenseView }
 import ./money { Price }
 import ./shares
 
-pub fn add_routes(edit router: http.Router<Text>) {
+pub fn add_routes(edit router: http.Router<Bearer>) {
   router.change("POST /expenses/:id/proposal", propose_again)
   router.change("PUT /expenses/:id/proposal", divide_by_hand)
 }

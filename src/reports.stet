@@ -6,13 +6,13 @@ import server/db { Tx }
 import server/http
 import server/row
 import server/verbs { Verbs }
-import ./access { May, ReadReports }
+import ./access { Bearer, May, ReadReports }
 import ./balances { LineBalance }
 import ./calendar
 import ./grants { Grant }
 import ./money { Jod }
 
-pub fn add_routes(edit router: http.Router<Text>) {
+pub fn add_routes(edit router: http.Router<Bearer>) {
   router.query("GET /reports/unclaimed", report_unclaimed)
   router.query("GET /reports/lapsing", report_lapsing)
 }
