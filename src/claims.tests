@@ -1,5 +1,5 @@
 import tasks
-import server/scenarios
+import server/scenarios { move_clock }
 import ./office { Receipt, Terms, new_donor, water, with_office }
 
 with scenarios
@@ -118,5 +118,19 @@ test "claims are listed in the order that they were made, a page at a time" {
 
       expect page.int_at("items.0.id") == id
     }
+  })
+}
+
+// A transaction's time is when it began, so of two at once, the one that commits last may have the
+// earlier time. Setting the clock back has the same effect, and is exact.
+test "a grant's claims are listed in the order of their numbers, whatever the clock says" {
+  with_office(team => {
+    grant = team.add_grant(Terms { name: "Camps" })
+    _ = (team.spend(1), team.make_claim(grant))
+    move_clock(-5s)
+    _ = (team.spend(2), team.make_claim(grant))
+
+    listed = team.north.client.get("/claims")
+    expect listed.int_at("items.0.number") == 1 and listed.int_at("items.1.number") == 2
   })
 }

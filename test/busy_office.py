@@ -91,6 +91,15 @@ def many_at_once(program, finance, donor):
     assert len(rejected["items"]) == 50
 
 
+def claims_at_once(program, finance):
+    grant = add_grant(finance, "Piecemeal", "2020-12-31", {"fuel": 100})["id"]
+    expenses = [spend(program, "fuel", 1)["id"] for _ in range(100)]
+    timed("claims", lambda: at_once(100, lambda i: call(
+        finance, "POST", f"/grants/{grant}/claims", {"expense_ids": [expenses[i]]}, 201, i)))
+    numbers = [made["number"] for made in call(finance, "GET", f"/claims?grant_id={grant}")["items"]]
+    assert numbers == list(range(1, 101)), numbers
+
+
 def largest_requests(program, finance):
     """A grant that nearly fills a request's body, with the largest amounts."""
     budget = {f"c{i}": LARGEST for i in range(3300)}
@@ -121,6 +130,7 @@ def main():
         call(ADMIN, "POST", "/donors", {"name": "North"}, 201)
         program, finance, donor = person("program"), person("finance"), person("donor", donor_id=1)
         many_at_once(program, finance, donor)
+        claims_at_once(program, finance)
         largest_requests(program, finance)
     finally:
         for server in servers:
