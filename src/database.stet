@@ -291,5 +291,14 @@ pub Migrations is db.Schema {
       "index_claim_by_time",
       "create unique index claim_by_time on claim (submitted_at, grant_id, number)",
     ),
+    db_rules.on_insert(
+      "claims_are_dated_in_order",
+      "claim",
+      """
+        not exists (
+          select 1 from claim
+          where grant_id = new.grant_id and number < new.number and submitted_at > new.submitted_at)
+        """,
+    ),
   ]
 }

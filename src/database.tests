@@ -153,6 +153,22 @@ test "the database refuses a claim that leaves room for a later line" {
   })
 }
 
+test "the database refuses a claim that's dated before its grant's last one" {
+  with_a_line((_, _) => {
+    expect_broken(
+      "claims_are_dated_in_order",
+      """
+        with made as (
+          insert into claim (grant_id, number, line_count, submitted_by, submitted_at)
+          values (1, 2, 1, 1, '2027-02-28') returning id)
+        update share
+        set status = 'submitted', claim_id = (select id from made), line_number = 1, overhead = 0.7
+        where status = 'proposed'
+        """,
+    )
+  })
+}
+
 const first_release_steps = 23
 
 // Its one claim was made at 5%, before the rate was amended.
