@@ -17,7 +17,7 @@ SPEC.md is a short brief. Each of these is what the program does until the owner
 3. Disallowing a cost also reverses the overhead claimed on it.
 4. No budget line is charged more than the donor put in it.
 5. The service proposes the grant that ends soonest first, and offers a rejected cost to the other eligible grants, never to the one that rejected it.
-6. A grant's claims are numbered 1, 2, 3 with no gap or repeat, and what was claimed is never rewritten. A claim never gains or loses a line, and a decision stands, except that an accepted line may be disallowed.
+6. A grant's claims are numbered 1, 2, 3 with no gap or repeat, none is dated before an earlier one, and what was claimed is never rewritten. A claim never gains or loses a line, and a decision stands, except that an accepted line may be disallowed.
 7. Only a grant's own donor decides on its claims, and no donor sees another's.
 8. A donor sees nothing of an expense's other funding, not even by a gap in ids.
 9. A line's overhead is its grant's rate at the time of claiming, rounded down to the fils.

@@ -138,10 +138,16 @@ fn submit(finance: May<ManageMoney>, edit tx: Tx, id: Int, selection: Selection)
   number = row.required(
     tx.one<Int>("select coalesce(max(number), 0) + 1 from {books.claims()} where grant_id = {id}")
   )
+
+  // This transaction may have begun before the one that made the last claim.
+  last_made = tx.one<Moment>(
+    "select submitted_at from {books.claims()} where grant_id = {id} order by 1 desc limit 1"
+  )
   claim_id = new_claim_id()
   tx.execute("""
-    insert into {books.claims()} (id, grant_id, number, line_count, submitted_by)
-    values ({claim_id}, {id}, {number}, {proposed.size}, {finance.account_id})
+    insert into {books.claims()} (id, grant_id, number, line_count, submitted_by, submitted_at)
+    values ({claim_id}, {id}, {number}, {proposed.size}, {finance.account_id},
+      greatest(now(), {last_made}))
     """)
 
   add_lines(edit tx, books, claim_id, proposed, grant.overhead_percent)
