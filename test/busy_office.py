@@ -1,6 +1,6 @@
 #!/usr/bin/env python3
 """Runs two copies of the built server on one database, with many people working at once, and then
-with the largest requests. Pass a number to enter that many expenses."""
+with the largest requests. Pass a number to enter that many expenses. It needs psql."""
 import http.client
 import json
 import os
@@ -14,6 +14,7 @@ EXPENSES = int(sys.argv[1]) if len(sys.argv) > 1 else 600
 PORTS = [int(os.environ["PORT"]), int(os.environ["PORT"]) + 1]
 ADMIN = "an admin's token for this script"
 LARGEST = 1_000_000_000
+LONG_CLAIM = 12_000
 
 
 def call(token, method, path, body=None, expect=200, copy=0):
@@ -100,6 +101,33 @@ def claims_at_once(program, finance):
     assert numbers == list(range(1, 101)), numbers
 
 
+def long_claim(program, finance):
+    """A claim that takes seconds, while staff go on entering expenses on the same grant."""
+    grant = add_grant(finance, "Long", "2020-12-31", {"cash": LARGEST})
+    subprocess.run(["psql", os.environ["DATABASE_URL"], "--quiet", "--command", f"""
+        with spent as (
+          insert into expense (spent_on, location, category, amount, description, entered_by)
+          select '2020-06-01', 'azraq', 'cash', 10, 'Cash', 1 from generate_series(1, {LONG_CLAIM})
+          returning id)
+        insert into share (expense_id, grant_id, budget_line_id, amount, status)
+        select id, {grant["id"]}, {grant["budget_lines"][0]["id"]}, 10, 'proposed' from spent;
+        analyze expense, share"""], check=True)
+
+    path = f"/grants/{grant['id']}"
+    with ThreadPoolExecutor(1) as pool:
+        claim = pool.submit(timed, "long claim", lambda: call(
+            finance, "POST", f"{path}/claims", {}, 201))
+        entered = 0
+        while not claim.done():
+            spend(program, "cash", 10, entered)
+            entered += 1
+            time.sleep(0.1)
+
+    line = call(finance, "GET", path)["budget_lines"][0]
+    assert line["claimed"] == claim.result()["cost"] >= 10 * LONG_CLAIM, line
+    assert line["claimed"] + line["proposed"] == 10 * (LONG_CLAIM + entered), line
+
+
 def largest_requests(program, finance):
     """A grant that nearly fills a request's body, with the largest amounts."""
     budget = {f"c{i}": LARGEST for i in range(3300)}
@@ -131,6 +159,7 @@ def main():
         program, finance, donor = person("program"), person("finance"), person("donor", donor_id=1)
         many_at_once(program, finance, donor)
         claims_at_once(program, finance)
+        long_claim(program, finance)
         largest_requests(program, finance)
     finally:
         for server in servers:
