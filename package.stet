@@ -9,3 +9,6 @@ limits src/main.stet
   only src/access may use server/tables
   only src/decisions may use src/access.books_for_offer
   nobody may use db.unchecked
+
+  // A route that saves is a `change`, so it runs in the transaction that admitted its caller.
+  nobody may use verbs.Verbs.write, verbs.Verbs.write_stream

@@ -94,6 +94,9 @@ pub May<J: Job> is verbs.Caller<Bearer> {
   checks = Role.all.filter(role => not J.roles.has(role)).map(role => role.name)
 
   fn admit(take by: SignedIn<Bearer>, _given: (), edit tx: Tx) -> May<J> {
+    // Only a `May` reaches the tables, so no write reads them while another is running.
+    claim if succeeds { Tx.lock returned _ }
+
     role = Role.all[by.role]
     if not J.roles.has(role) { fail error.forbidden("Your role may not do that.") }
     by.id.check_token(edit tx)
