@@ -10,6 +10,7 @@ SPEC.md is a short brief. Each of these is what the program does until the owner
 - **Does someone have to approve a proposal?** Only by claiming it. Until then finance may change it.
 - **Are any grants in another currency?** No. Every amount is in Jordanian dinars, to the fils.
 - **May a donor tell roughly how many expenses and grants the office has?** Yes. A claim shows its grant's id and its expenses' ids, which count up across all donors. They don't depend on how any expense is funded.
+- **Should a claim have a largest size?** It has none. Other writes wait for it, at about 3,000 lines a second, and one that takes over 30 s fails along with them. A limit would refuse it at once, and finance would split it.
 
 ## Rules that must always hold
 1. The live claims for an expense never add up to more than it cost. A claim's line is live unless it has been disallowed.

@@ -8,6 +8,7 @@ import sql { Row }
 import server/auth
 import server/db { Tx }
 import server/http { SignedIn }
+import server/owned
 import server/row_ids
 import server/tables
 import server/verbs
@@ -57,6 +58,13 @@ fn Bearer.check_token(self, edit tx: Tx) {
   }
 }
 
+type Office {}
+Office is auth.TenantKind { name = "office" }
+
+// Waits until no other write is running, on any copy of the server, and holds up the next one until
+// the commit. A read doesn't wait.
+fn take_turn(edit tx: Tx) { tx.lock(owned.any_tenant<Office>("office")) }
+
 // The roles that may do one job.
 pub trait Job { const roles: List<Role> }
 
@@ -97,8 +105,13 @@ pub May<J: Job> is verbs.Caller<Bearer> {
     // Only a `May` reaches the tables, so no write reads them while another is running.
     claim if succeeds { Tx.lock returned _ }
 
+    // A token may be revoked during that wait.
+    claim if succeeds { Bearer.check_token returned _ }
+    claim before Bearer.check_token(_, _) { Tx.lock returned _ }
+
     role = Role.all[by.role]
     if not J.roles.has(role) { fail error.forbidden("Your role may not do that.") }
+    take_turn(edit tx)
     by.id.check_token(edit tx)
     May<J> { account_id: by.id.account_id, role }
   }
