@@ -1,5 +1,6 @@
+import json
 import server/scenarios
-import ./office { new_donor, add_person, admin, with_server }
+import ./office { Terms, new_donor, add_person, admin, with_office, with_server }
 
 with scenarios
 
@@ -24,5 +25,23 @@ test "a donor's account belongs to a donor, and no other does" {
     ] {
       expect admin().post("/accounts", body).status() == 400
     }
+  })
+}
+
+test "a donor's or a grant's name is taken however it's typed" {
+  with_office(team => {
+    other = new_donor("Santé")
+    _ = team.add_grant(Terms { name: "Santé" })
+    for name in ["Santé ", "\u{a0}Santé", "SANTÉ", "Sante\u{301}"] {
+      donor = admin().post("/donors", json.object().put("name", name).finish())
+      for reply in [donor, team.post_grant(Terms { name })] {
+        expect reply.status() == 409 and reply.text_at("code") == "name_taken"
+      }
+    }
+
+    // An accent counts, and each donor has its own grants' names.
+    expect admin().post("/donors", `{"name":"Sante"}`).status() == 201
+    expect team.post_grant(Terms { name: "Sante" }).status() == 201
+    expect team.post_grant(Terms { name: "SANTÉ", donor_id: other.id }).text_at("name") == "SANTÉ"
   })
 }
