@@ -27,7 +27,7 @@ SPEC.md is a short brief. Each of these is what the program does until the owner
 - A token that's revoked or replaced stops working at once, even for a request that it had already begun to send.
 - A grant's first and last days are both inside it.
 - A grant's locations are matched exactly. One place doesn't contain another, so a grant for a governorate lists each of its sites.
-- Two donors can't share a name, and nor can two grants of one donor.
+- Two donors can't share a name, and nor can two grants of one donor. Case, spaces at either end and the way that an accent was typed don't make a new name different.
 - "Today" is the date in Jordan, and an expense can't be dated after it.
 - A proposal holds its money in the budget line, so expenses get a line's money in the order that they're entered.
 - Of two grants that end on the same day, the one that was recorded first is used first.

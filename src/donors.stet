@@ -4,6 +4,7 @@ import json { Json }
 import sql { Row }
 import server/db { Page, Tx }
 import server/http { Created }
+import server/row
 import server/row_ids { Id }
 import server/verbs { Verbs }
 import ./access { Bearer, Donors, ListDonors, ManageAccounts, May }
@@ -18,11 +19,13 @@ data NewDonor is Json { name: Name }
 data Donor is Json, Row { id: Id<Donors>, name: Text }
 
 fn add_donor(admin: May<ManageAccounts>, edit tx: Tx, new: NewDonor) -> Created<Donor> {
-  added = tx.execute_one<Donor>("""
-    insert into {admin.books().donors()} (name) values ({new.name})
-    on conflict (name) do nothing returning *
-    """)
-  Created(added else fail error.conflict("There's already a donor of that name.", "name_taken"))
+  donors = admin.books().donors()
+  if fields.is_taken(new.name, tx.all<Text>("select name from {donors}")) {
+    fail error.conflict("There's already a donor of that name.", "name_taken")
+  }
+
+  added = tx.execute_one<Donor>("insert into {donors} (name) values ({new.name}) returning *")
+  Created(row.required(added))
 }
 
 fn list_donors(caller: May<ListDonors>, paging: Paging) -> Page<Donor> {

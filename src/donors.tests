@@ -1,4 +1,5 @@
 import json
+import tasks
 import server/scenarios
 import ./office { Terms, new_donor, add_person, admin, with_office, with_server }
 
@@ -43,5 +44,13 @@ test "a donor's or a grant's name is taken however it's typed" {
     expect admin().post("/donors", `{"name":"Sante"}`).status() == 201
     expect team.post_grant(Terms { name: "Sante" }).status() == 201
     expect team.post_grant(Terms { name: "SANTÉ", donor_id: other.id }).text_at("name") == "SANTÉ"
+  })
+}
+
+test "of two spellings of a name that are sent at once, one is taken" {
+  with_server(() => {
+    bodies = [`{"name":"North"}`, `{"name":"north"}`]
+    expect tasks.map_index(2, i => admin().post("/donors", bodies[i]).status()).sorted()
+      == [201, 409]
   })
 }

@@ -1,8 +1,15 @@
 // The kinds of input that several routes take.
+import unicode
 import server/owned
 
 pub type Name = Text
   where not it.is_blank() and it.char_count() <= 200, "must have 1 to 200 characters"
+
+// Case, spaces at either end and the way that an accent was typed don't make a name different.
+pub fn is_taken(name: Name, names: [Text]) -> Bool {
+  key = unicode.name_key(name)
+  names.any(other => unicode.name_key(other) == key)
+}
 
 pub type Remark = Text
   where not it.is_blank() and it.char_count() <= 2000, "must have 1 to 2000 characters"

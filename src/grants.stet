@@ -6,6 +6,7 @@ import sql { Row }
 import time { Date }
 import server/db { Page, Tx }
 import server/http { Created }
+import server/row
 import server/row_ids { Id }
 import server/verbs { Verbs }
 import ./access { Bearer, Books, Grants, ManageMoney, May, ReadBooks }
@@ -69,14 +70,17 @@ fn add_grant(finance: May<ManageMoney>, edit tx: Tx, new: NewGrant) -> Created<G
   books = finance.books()
   check_dates(new.starts_on, new.ends_on)
   donors.check_id(edit tx, books, new.donor_id)
+  names = tx.all<Text>("select name from {books.grants()} where donor_id = {new.donor_id}")
+  if fields.is_taken(new.name, names) {
+    fail error.conflict("That donor already has a grant of that name.", "name_taken")
+  }
 
-  grant = tx.execute_one<Grant>("""
+  grant = row.required(tx.execute_one<Grant>("""
     insert into {books.grants()} (donor_id, name, starts_on, ends_on, locations, overhead_percent)
     values ({new.donor_id}, {new.name}, {new.starts_on}, {new.ends_on}, {new.locations}::text[],
       {new.overhead_percent})
-    on conflict (donor_id, name) do nothing returning *
-    """)
-    else fail error.conflict("That donor already has a grant of that name.", "name_taken")
+    returning *
+    """))
 
   set_budget(edit tx, books, grant, new.budget)
   Created(view(edit tx, books, grant))
