@@ -18,6 +18,8 @@ pub fn add_routes(edit router: http.Router<Bearer>) {
 }
 
 fn accept(donor: May<DecideClaims>, edit tx: Tx, id: Int, number: Int) -> Line {
+  claim before decide(_, _, _, _, decision, _) { decision == :accept }
+
   decide(edit tx, donor, id, number, :accept, none)
 }
 
@@ -32,6 +34,19 @@ fn disallow(donor: May<DecideClaims>, edit tx: Tx, id: Int, number: Int, why: Ob
 
   claim if succeeds {
     any decide(_, _, _, _, _, _) returned decided { identical(result, decided) }
+  }
+
+  // What's offered is the line that was disallowed, as a part of that line's own expense.
+  claim before decide(_, _, claim_id, line, decision, _) {
+    claim_id == id and line == number and decision == :disallow
+  }
+
+  claim before shares.offer_elsewhere(_, _, offered, _, _) {
+    any decide(_, _, _, _, _, _) returned decided {
+      any expenses.find(_, _, wanted) returned found {
+        wanted == decided.expense_id.value and identical(offered, found)
+      }
+    }
   }
 
   line = decide(edit tx, donor, id, number, :disallow, why.reason)

@@ -24,6 +24,9 @@ import ./donors
 // Only a disallowance opens the office's books during a donor's request.
 claim never uses access.books_for_offer except [decisions.disallow]
 
+// No other route decides a line, so none can disallow a cost without offering it again.
+claim never uses decisions.decide except [decisions.accept, decisions.disallow]
+
 fn add_routes(edit router: http.Router<Bearer>) {
   accounts.add_routes(edit router)
   donors.add_routes(edit router)

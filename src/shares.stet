@@ -79,7 +79,8 @@ pub fn withdraw_proposals(edit tx: Tx, books: Books, expense: Expense) -> Amount
 
 // Adds to what the expense already has proposed.
 pub fn save(edit tx: Tx, books: Books, expense: Expense, parts: [Part]) {
-  // So a route can't save a division that it hasn't checked, or that was made for another cost.
+  // So a route can't save a share that its grant excludes, or that its line has no room for. That
+  // the shares don't add up to too much is left to the caller, and to the database.
   proved require every part in parts {
     may_pay(part.source, expense.cost()) and part.amount <= part.source.room
   }
