@@ -10,6 +10,10 @@ SPEC.md is a short brief. Each of these is what the program does until the owner
 - **Does someone have to approve a proposal?** Only by claiming it. Until then finance may change it.
 - **Are any grants in another currency?** No. Every amount is in Jordanian dinars, to the fils.
 - **May a donor tell roughly how many expenses and grants the office has?** Yes. A claim shows its grant's id and its expenses' ids, which count up across all donors. They don't depend on how any expense is funded.
+- **May a disallowed cost be voided, entered again, and claimed from the grant that rejected it?** Yes. The service takes it for a new expense, and that's how a wrong place or date is mended. To stop it, an expense would need a voucher number, or one with a disallowed line could be barred from being voided.
+- **May an admin act as a donor, or as finance?** Yes, by issuing a token for any account and keeping it. A decision made with it is recorded as the donor's. To stop it, donors would have to sign in by a means that the office doesn't hand out.
+- **May a donor learn something from how long a reply takes?** Yes. A disallowance takes about 1 ms longer if another grant takes the cost, and a decision waits while the office makes a large claim on any donor. Making the offer in a later job would hide the first.
+- **Should a grant have a limit on its locations or budget lines?** It has none but a request's size. With 200 grants of 16,000 locations each, entering an expense in their category fails.
 - **Should a claim have a largest size?** It has none. Other writes wait for it, at about 3,000 lines a second, and one that takes over 30 s fails along with them. A limit would refuse it at once, and finance would split it.
 
 ## Rules that must always hold
