@@ -3,17 +3,7 @@
 ## Open questions
 SPEC.md is a short brief. Each of these is what the program does until the owner says otherwise.
 
-- **Does overhead count toward "what it cost"?** No. The claims for an expense's own cost never pass its amount, and the grant's overhead is claimed on top. Overhead doesn't use up a budget line either.
-- **May a donor disallow part of a line?** No. A line is accepted or disallowed whole.
-- **Is there a last day for claiming?** No. A grant's dates limit the day of the spending, so a cost from inside them can still be proposed and claimed after the grant has ended.
-- **May a rejected cost go to another grant of the same donor?** Yes. Only the grant that disallowed it is ruled out.
-- **Does someone have to approve a proposal?** Only by claiming it. Until then finance may change it.
-- **Are any grants in another currency?** No. Every amount is in Jordanian dinars, to the fils.
-- **May a donor tell roughly how many expenses and grants the office has?** Yes. A claim shows its grant's id and its expenses' ids, which count up across all donors. They don't depend on how any expense is funded.
 - **May a disallowed cost be voided, entered again, and claimed from the grant that rejected it?** Yes. The service takes it for a new expense, and that's how a wrong place or date is mended. To stop it, an expense would need a voucher number, or one with a disallowed line could be barred from being voided.
-- **May an admin act as a donor, or as finance?** Yes, by issuing a token for any account and keeping it. A decision made with it is recorded as the donor's. To stop it, donors would have to sign in by a means that the office doesn't hand out.
-- **May a donor learn something from how long a reply takes?** Yes. A disallowance takes about 1 ms longer if another grant takes the cost, and a decision waits while the office makes a large claim on any donor. Making the offer in a later job would hide the first.
-- **Should a grant have a limit on its locations or budget lines?** It has none but a request's size. With 200 grants of 16,000 locations each, entering an expense in their category fails.
 - **Should a claim have a largest size?** It has none. Other writes wait for it, at about 3,000 lines a second, and one that takes over 30 s fails along with them. A limit would refuse it at once, and finance would split it.
 
 ## Rules that must always hold
@@ -43,3 +33,15 @@ SPEC.md is a short brief. Each of these is what the program does until the owner
 - An expense can't be edited. One that's wrong is voided and entered again, which is refused while a claim for it is live.
 - An amendment is refused if it would exclude, or leave no budget for, a cost that's proposed or claimed. A new overhead rate applies only to later claims.
 - The report on lapsing money leaves out a grant that has ended or is fully claimed. What's still proposed on one that has ended is in the report on unclaimed spending.
+
+### Decided by the owner
+- Overhead is claimed on top of the cost. It doesn't count toward what an expense cost, or use up a budget line.
+- A rejected cost may go to another grant of the same donor. Only the grant that disallowed it is ruled out.
+- Claiming a proposal is its only approval. Until then finance may change it.
+- Every amount is in Jordanian dinars, to the fils.
+- Expenses' and grants' ids count up across all donors, so a donor may tell roughly how many there are.
+- An admin is trusted with everyone's tokens.
+- The time that a reply takes needn't be hidden.
+- A grant's locations and budget lines have no limit but a request's size.
+- A line is accepted or disallowed whole, for now.
+- There's no last day for claiming, for now. A cost from inside a grant's dates can be proposed and claimed after the grant has ended.
