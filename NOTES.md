@@ -16,6 +16,7 @@ SPEC.md is a short brief. Each of these is what the program does until the owner
 7. Only a grant's own donor decides on its claims, and no donor sees another's.
 8. A donor sees nothing of an expense's other funding, not even by a gap in ids.
 9. A line's overhead is its grant's rate at the time of claiming, rounded down to the fils.
+10. No two expenses that aren't void share a voucher, even if they're entered at once.
 
 ## Other rules
 - A token that's revoked or replaced stops working at once, even for a request that it had already begun to send.

@@ -94,7 +94,8 @@ test "a claim that takes two statements keeps its lines' order and overhead" {
 // A new field is shown to donors, so think about privacy.tests before you add it here.
 test "a line shows its own share of an expense, and nothing more" {
   with_office(team => {
-    _ = (team.add_grant(Terms { name: "Camps", budget: water(100) }), team.spend(250))
+    _ = team.add_grant(Terms { name: "Camps", budget: water(100) })
+    _ = team.enter(Receipt { amount: 250, voucher: "PV-17" })
     expect team.north.accept(team.make_claim(1), 1).body
       == `{"number":1,"expense_id":1,"spent_on":"2027-02-15","location":"azraq","category":"water",`
         + `"description":"Water trucking","status":"accepted","cost":100.000,"overhead":7.000,`

@@ -300,5 +300,23 @@ pub Migrations is db.Schema {
           where grant_id = new.grant_id and number < new.number and submitted_at > new.submitted_at)
         """,
     ),
+    // `voucher` is as it was typed, and `voucher_key` is what's compared. An older build would take
+    // a cost that was entered again for a new one.
+    db.step(
+      "add_voucher",
+      """
+        alter table expense
+          add column voucher text,
+          add column voucher_key text,
+          add constraint voucher_has_a_key check ((voucher is null) = (voucher_key is null))
+        """,
+    ).block_rollback(),
+    db.step(
+      "index_voucher",
+      """
+        create unique index one_expense_per_voucher on expense (voucher_key)
+          where voucher_key is not null and voided_by is null
+        """,
+    ),
   ]
 }

@@ -20,6 +20,10 @@ fn expect_broken(rule: Str, statement: Sql) {
   expect send(statement) fails e and (e.cause == :constraint(rule) or "{e}".contains(rule))
 }
 
+fn expect_duplicate(index: Str, statement: Sql) {
+  expect send(statement) fails e and e.cause == :duplicate(index)
+}
+
 fn with_a_share(scene: fn(Office)) {
   with_office(team => {
     _ = team.add_grant(Terms { name: "Year", budget: water(100) })
@@ -194,6 +198,12 @@ test "a claim from the first release takes no more lines, and can still be decid
   })
 }
 
+test "an expense from the first release has no voucher" {
+  with_upgraded_server(first_release_steps, first_release_books, () => {
+    expect add_person("finance").get("/expenses/1").json_at("voucher") == "null"
+  })
+}
+
 fn changing_the_line(columns: Sql) -> Sql { "update share set {columns} where line_number = 1" }
 
 test "the database refuses to take back or to alter a decision" {
@@ -279,5 +289,25 @@ test "the database refuses to claim a rejected cost from the same grant in one s
         end $$
         """,
     )
+  })
+}
+
+fn entering(voucher: Sql, key: Sql) -> Sql {
+  """
+    insert into expense
+      (spent_on, location, category, amount, description, voucher, voucher_key, entered_by)
+    values ('2027-02-15', 'azraq', 'water', 60, 'Trucking', {voucher}, {key}, 1)
+    """
+}
+
+test "the database refuses a second expense with a voucher, until the first is void" {
+  with_office(_ => {
+    expect_allowed(entering("'PV-17'", "'pv-17'"))
+    expect_duplicate("one_expense_per_voucher", entering("'pv-17'", "'pv-17'"))
+    expect_broken("voucher_has_a_key", entering("'PV-17'", "null"))
+
+    expect_allowed("update expense set voided_by = 1")
+    expect_allowed(entering("'pv-17'", "'pv-17'"))
+    expect_duplicate("one_expense_per_voucher", "update expense set voided_by = null")
   })
 }

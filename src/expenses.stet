@@ -4,6 +4,7 @@ import format
 import json { Json }
 import sql { Row }
 import time { Date }
+import unicode
 import server/db { Page, Tx }
 import server/http { Created }
 import server/row
@@ -13,7 +14,7 @@ import ./access { Bearer, Books, EnterExpenses, Expenses, May, ReadBooks, VoidEx
 import ./balances { ExpenseBalance }
 import ./calendar
 import ./eligibility { Cost }
-import ./fields { Code, Paging, Remark }
+import ./fields { Code, Paging, Remark, Voucher }
 import ./money { Price }
 import ./shares { Share }
 
@@ -24,6 +25,10 @@ pub fn add_routes(edit router: http.Router<Bearer>) {
   router.change("POST /expenses/:id/void", void_expense)
 }
 
+// This is a record of its own so that a missing voucher is null, while `voided_by` is left out.
+pub data ShownVoucher is Row { voucher: Text? }
+pub ShownVoucher is Json { writes_null = true }
+
 pub data Expense is Json, Row {
   id: Id<Expenses>,
   spent_on: Date,
@@ -31,6 +36,7 @@ pub data Expense is Json, Row {
   category: Text,
   amount: Price,
   description: Text,
+  voucher: format.Flat<ShownVoucher>,
   entered_by: Int,
   voided_by: Int?,
 }
@@ -93,21 +99,33 @@ data NewExpense is Json {
   category: Code,
   amount: Price,
   description: Remark,
+  voucher: Voucher? = none,
 }
 
 fn enter_expense(staff: May<EnterExpenses>, edit tx: Tx, new: NewExpense) -> Created<ExpenseView> {
   books = staff.books()
   error.check(new.spent_on <= calendar.today(), "An expense can't be dated after today.")
+  voucher_key = new.voucher.map(voucher => unicode.name_key(voucher))
+  if voucher_key is some(key) { check_voucher_is_free(edit tx, books, key) }
 
   expense = row.required(tx.execute_one<Expense>("""
-    insert into {books.expenses()} (spent_on, location, category, amount, description, entered_by)
+    insert into {books.expenses()}
+      (spent_on, location, category, amount, description, voucher, voucher_key, entered_by)
     values ({new.spent_on}, {new.location}, {new.category}, {new.amount}, {new.description},
-      {staff.account_id})
+      {new.voucher}, {voucher_key}, {staff.account_id})
     returning *
     """))
 
   shares.propose(edit tx, books, expense, expense.amount)
   Created(view(edit tx, books, expense))
+}
+
+fn check_voucher_is_free(edit tx: Tx, books: Books, key: Str) {
+  holder =
+    tx.one<Int>("select id from {books.expenses()} where voucher_key = {key} and voided_by is null")
+  if holder is some(id) {
+    fail error.conflict("Expense {id} already has that voucher.", "voucher_taken")
+  }
 }
 
 // For one that was entered by mistake. It stays in the books, with nothing left to fund.

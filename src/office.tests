@@ -87,6 +87,7 @@ pub data Receipt is Json {
   location: Text = "azraq",
   category: Text = "water",
   description: Text = "Water trucking",
+  voucher: Text? = none,
 }
 
 pub fn Office.enter(self, receipt: Receipt) -> Reply {

@@ -45,7 +45,7 @@ test "a donor can't tell that there was more to an expense, which another donor 
   expect_hidden(
     (team, _) => spend(team, 60),
     (team, south) => {
-      _ = spend(team, 500)
+      _ = team.enter(Receipt { amount: 500, voucher: "PV-17" })
       south.accept(team.make_claim(2), 1)
     },
   )

@@ -1,0 +1,115 @@
+// A voucher's number says that two entries are the same payment.
+import json
+import tasks
+import server/scenarios
+import ./office { Office, Receipt, Terms, add_person, shares_in, water, with_office }
+
+with scenarios
+
+// Each has one budget line, with the same id.
+const winter = 1
+const camps = 2
+
+fn with_winter_and_camps(scene: fn(Office)) {
+  with_office(team => {
+    _ = team.add_grant(Terms {
+      name: "Winter",
+      starts_on: "2026-10-01",
+      ends_on: "2027-03-31",
+      budget: water(600),
+    })
+
+    _ = team.add_grant(Terms {
+      name: "Camps",
+      starts_on: "2026-01-01",
+      locations: ["azraq"],
+      overhead_percent: 10,
+      budget: water(5000),
+    })
+
+    scene(team)
+  })
+}
+
+fn trucking(voucher: Text?) -> Receipt { Receipt { amount: 1000, spent_on: "2026-12-15", voucher } }
+
+test "the office sees a voucher as it was typed" {
+  with_office(team => {
+    expect team.enter(trucking(" Pv-17 ")).text_at("voucher") == " Pv-17 "
+    expect team.finance.get("/expenses/1").text_at("voucher") == " Pv-17 "
+    expect team.director.get("/expenses").text_at("items.0.voucher") == " Pv-17 "
+  })
+}
+
+test "any number of expenses may have no voucher" {
+  with_office(team => {
+    for id in 1..=2 {
+      entered = team.enter(trucking(none))
+      expect entered.status() == 201
+      expect entered.body
+        == "\{\"id\":{id},"
+          + `"spent_on":"2026-12-15","location":"azraq","category":"water",`
+          + `"amount":1000.000,"description":"Water trucking","voucher":null,"entered_by":2,`
+          + `"claimed":0.000,"proposed":0.000,"unfunded":1000.000,"shares":[]}`
+    }
+
+    with_null = json.encode(trucking("PV-17")).replace(`"PV-17"`, "null")
+    expect team.program.post("/expenses", with_null).json_at("voucher") == "null"
+  })
+}
+
+test "a voucher has 1 to 64 characters, and isn't blank" {
+  with_office(team => {
+    refused: List<Text> = ["", "  ", "\u{a0}\u{200b}", "x".repeat(65), "PV\u{0}"]
+    for voucher in refused { expect team.enter(trucking(voucher)).status() == 400 }
+
+    allowed: List<Text> = ["x", "x".repeat(64), "م".repeat(64), "İ".repeat(64)]
+    for voucher in allowed { expect team.enter(trucking(voucher)).status() == 201 }
+  })
+}
+
+test "a voucher is taken until its expense is void" {
+  with_winter_and_camps(team => {
+    expect team.enter(trucking("PV-18")).status() == 201
+    second = team.enter(trucking("pv-18"))
+    expect second.status() == 409 and second.text_at("code") == "voucher_taken"
+    expect second.text_at("error") == "Expense 1 already has that voucher."
+    expect team.director.get("/reports/unclaimed").json_at("spent") == "1000.000"
+
+    expect team.program.post("/expenses/1/void", "").status() == 200
+    expect shares_in(team.enter(trucking("PV-18")))
+      == "600.000 proposed on {winter}, 400.000 proposed on {camps}"
+    expect team.enter(trucking("PV-18")).text_at("error") == "Expense 2 already has that voucher."
+  })
+}
+
+test "vouchers are compared as names are, whoever enters them and for whatever cost" {
+  with_office(team => {
+    colleague = Office { ..team, program: add_person("program") }
+    expect team.enter(trucking("Reçu 1")).status() == 201
+    for voucher in ["REÇU 1", " reçu 1\u{a0}", "Rec\u{327}u 1"] {
+      receipt = Receipt { amount: 5, location: "irbid", category: "food", voucher }
+      expect colleague.enter(receipt).text_at("code") == "voucher_taken"
+    }
+
+    for voucher in ["Recu 1", "Reçu1"] { expect team.enter(trucking(voucher)).status() == 201 }
+  })
+}
+
+test "of eight entries of a voucher at once, one is saved" {
+  with_winter_and_camps(team => {
+    replies = tasks.map_index(8, _ => team.enter(trucking("PV-19")))
+    expect replies.count(reply => reply.status() == 201) == 1
+    expect replies.count(reply => reply.status() == 409 and reply.contains("voucher_taken")) == 7
+    expect team.listed("") == [1]
+  })
+}
+
+test "a retry gets its own expense, and isn't told that the voucher is taken" {
+  with_winter_and_camps(team => {
+    retrying = Office { ..team, program: team.program.with_header("idempotency-key", "twentieth") }
+    (first, again) = (retrying.enter(trucking("PV-20")), retrying.enter(trucking("PV-20")))
+    expect first.status() == 201 and again.status() == 201 and again.body == first.body
+    expect team.listed("") == [1]
+  })
+}
