@@ -113,3 +113,56 @@ test "a retry gets its own expense, and isn't told that the voucher is taken" {
     expect team.listed("") == [1]
   })
 }
+
+// Expense 1 had the voucher PV-17. Winter disallowed its 600, and finance voided it.
+fn with_a_rejected_voucher(scene: fn(Office)) {
+  with_winter_and_camps(team => {
+    _ = team.enter(trucking("PV-17"))
+    expect team.north.disallow(team.make_claim(winter), 1).json_at("cost") == "600.000"
+    expect team.finance.post("/expenses/1/void", "").status() == 200
+    scene(team)
+  })
+}
+
+test "a cost that's entered again is kept from each grant that has rejected it" {
+  with_a_rejected_voucher(team => {
+    second = team.enter(Receipt { amount: 900, spent_on: "2026-12-16", voucher: " pv-17" })
+    expect shares_in(second) == "900.000 proposed on {camps}"
+    expect team.finance.get("/grants/{winter}").json_at("budget_lines.0.unspent") == "600.000"
+    expect team.listed("only=rejected") == []
+
+    expect shares_in(team.propose_again(2)) == "900.000 proposed on {camps}"
+    by_hand = team.divide(2, [(winter, 100)])
+    expect by_hand.status() == 409 and by_hand.text_at("code") == "already_disallowed"
+    expect team.shares(2) == "900.000 proposed on {camps}"
+
+    expect team.north.disallow(team.make_claim(camps), 1).json_at("overhead_reversed") == "90.000"
+    expect team.finance.get("/expenses/2").json_at("unfunded") == "900.000"
+    expect team.listed("only=rejected") == [2]
+    expect team.finance.post("/expenses/2/void", "").status() == 200
+
+    third = team.enter(trucking("PV-17"))
+    expect third.status() == 201 and third.json_at("unfunded") == "1000.000"
+  })
+}
+
+test "a rejected voucher is kept from the grant in another place and category too" {
+  with_a_rejected_voucher(team => {
+    expect team.finance.patch("/grants/{winter}", `{"budget":{"food":2000}}`).status() == 200
+    bread = Receipt { amount: 50, location: "zaatari", category: "food" }
+    expect shares_in(team.enter(bread)) == "50.000 proposed on {winter}"
+    expect shares_in(team.enter(Receipt { ..bread, voucher: "PV-17" })) == ""
+  })
+}
+
+test "an entry with another voucher, or with none, is a new cost" {
+  with_a_rejected_voucher(team => {
+    vouchers: List<Text?> = ["PV-18", none, none]
+    for voucher in vouchers {
+      entered = team.enter(trucking(voucher))
+      expect shares_in(entered) == "600.000 proposed on {winter}, 400.000 proposed on {camps}"
+      expect team.north.disallow(team.make_claim(winter), 1).status() == 200
+      expect team.finance.post("/expenses/{entered.int_at("id")}/void", "").status() == 200
+    }
+  })
+}
