@@ -318,5 +318,34 @@ pub Migrations is db.Schema {
           where voucher_key is not null and voided_by is null
         """,
     ),
+    db.step(
+      "index_void_vouchers_too",
+      "create index expense_by_voucher on expense (voucher_key) where voucher_key is not null",
+    ),
+    // The voucher's other expenses are void, so they have no line left to disallow. It's therefore
+    // enough to check a share as it's added, given the next two rules. An `always` would make a
+    // large claim much slower.
+    db_rules.on_insert(
+      "rejected_voucher_goes_elsewhere",
+      "share",
+      """
+        not exists (
+          select 1 from expense, expense other, share rejected
+          where expense.id = new.expense_id
+            and other.voucher_key = expense.voucher_key and other.id <> expense.id
+            and rejected.expense_id = other.id and rejected.grant_id = new.grant_id
+            and rejected.status = 'disallowed')
+        """,
+    ),
+    db_rules.on_update(
+      "share_keeps_its_expense_and_grant",
+      "share",
+      "new.expense_id = old.expense_id and new.grant_id = old.grant_id",
+    ),
+    db_rules.on_update(
+      "expense_keeps_its_voucher",
+      "expense",
+      "(new.voucher, new.voucher_key) is not distinct from (old.voucher, old.voucher_key)",
+    ),
   ]
 }

@@ -3,7 +3,9 @@ import sql
 import server/db { Db }
 import server/scenarios
 import server/test_db
-import ./office { Office, Terms, add_person, new_donor, water, with_office, with_upgraded_server }
+import ./office {
+  Office, Receipt, Terms, add_person, new_donor, water, with_office, with_upgraded_server,
+}
 
 with scenarios
 
@@ -309,5 +311,51 @@ test "the database refuses a second expense with a voucher, until the first is v
     expect_allowed("update expense set voided_by = 1")
     expect_allowed(entering("'pv-17'", "'pv-17'"))
     expect_duplicate("one_expense_per_voucher", "update expense set voided_by = null")
+  })
+}
+
+test "the database keeps a voucher's cost from the grant that disallowed it" {
+  with_office(team => {
+    _ = team.add_grant(Terms { name: "Year" })
+    _ = team.enter(Receipt { amount: 60, voucher: "PV-17" })
+    expect team.north.disallow(team.make_claim(1), 1).status() == 200
+    expect team.finance.post("/expenses/1/void", "").status() == 200
+    expect_allowed(entering("'pv-17'", "'pv-17'"))
+
+    expect_broken(
+      "rejected_voucher_goes_elsewhere",
+      """
+        insert into share (expense_id, grant_id, budget_line_id, amount, status)
+        values (2, 1, 1, 60, 'proposed')
+        """,
+    )
+    expect_broken(
+      "rejected_voucher_goes_elsewhere",
+      """
+        do $$ begin
+          insert into claim (id, grant_id, number, line_count, submitted_by) values (2, 1, 2, 1, 1);
+          insert into share (expense_id, grant_id, budget_line_id, amount, status)
+          values (2, 1, 1, 60, 'proposed');
+          update share set status = 'submitted', claim_id = 2, line_number = 1, overhead = 4.2
+          where expense_id = 2;
+        end $$
+        """,
+    )
+    expect_broken(
+      "expense_keeps_its_voucher",
+      "update expense set voucher = null, voucher_key = null where id = 1",
+    )
+
+    // Expense 2 is proposed to a second grant, and expense 3 to the first.
+    _ = (team.add_grant(Terms { name: "Next" }), team.propose_again(2), team.spend(5))
+    expect_broken(
+      "share_keeps_its_expense_and_grant",
+      "update share set grant_id = 1, budget_line_id = 1 where expense_id = 2",
+    )
+    expect team.divide(2, []).status() == 200
+    expect_broken(
+      "share_keeps_its_expense_and_grant",
+      "update share set expense_id = 2 where expense_id = 3",
+    )
   })
 }

@@ -6,7 +6,7 @@ import ./model {
   Category, Day, Fils, Funder, Model, ModelExpense, ModelGrant, ModelPart, Place, Rate, Refusals,
   positions,
 }
-import ./model_views { date }
+import ./model_views { date, typed_voucher }
 import ./money { Jod }
 import ./office { Donor, Office, Receipt, Terms, new_donor, with_office }
 
@@ -28,6 +28,7 @@ type Action =
   | add_grant(ModelGrant)
   | amend(grant: Pick, term: Term)
   | spend(ModelExpense)
+  | enter_again(expense: Pick, cost: ModelExpense)
   | propose_again(expense: Pick)
   | divide(expense: Pick, parts: PickedParts)
   | void(expense: Pick)
@@ -59,26 +60,23 @@ fn Trial.act(edit self, action: Action) -> Text? {
     :add_grant(grant) =>
       expect_answer(@team.post_grant(@terms(grant)), 201, @model.add_grant(grant))
     :amend(pick, term) => @amend(picked(pick, grants), term)
-    :spend(cost) => {
-      receipt = Receipt {
-        amount: Jod.units(cost.amount),
-        spent_on: date(cost.day),
-        location: cost.place.name,
-        category: cost.category.name,
-      }
-
-      expect_answer(@team.enter(receipt), 201, @model.spend(cost))
-    }
+    :spend(cost) => @spend(cost)
+    :enter_again(pick, cost) => @enter_again(pick, cost)
     :propose_again(pick) => {
       expense = picked(pick, expenses)
       expect_answer(@team.propose_again(expense + 1), 200, @model.propose_again(expense))
     }
-    :divide(pick, parts) => @divide(picked(pick, expenses), parts)
-    :void(pick) => {
-      expense = picked(pick, expenses)
-      reply = @team.finance.post("/expenses/{expense + 1}/void", "")
-      expect_answer(reply, 200, @model.void(expense))
-    }
+    :divide(pick, parts) => @divide(
+      picked(pick, expenses),
+      parts.map(part => {
+        ModelPart {
+          grant: picked(part.grant, grants),
+          category: part.category,
+          amount: part.amount,
+        }
+      }),
+    )
+    :void(pick) => @void(picked(pick, expenses))
     :submit(pick, through, chosen) => {
       @submit(picked(pick, grants), through, chosen.map(all => all.map(p => picked(p, expenses))))
     }
@@ -137,16 +135,55 @@ fn Trial.amend(edit self, grant: Int, term: Term) -> Text {
   expect_answer(reply, 200, @model.amend(grant, amended))
 }
 
-fn Trial.divide(edit self, expense: Int, chosen: [PickedPart]) -> Text {
+fn Trial.spend(edit self, cost: ModelExpense) -> Text {
+  receipt = Receipt {
+    amount: Jod.units(cost.amount),
+    spent_on: date(cost.day),
+    location: cost.place.name,
+    category: cost.category.name,
+    voucher: cost.voucher.map(number => typed_voucher(number, @model.expenses.size)),
+  }
+
+  expect_answer(@team.enter(receipt), 201, @model.spend(cost))
+}
+
+fn Trial.void(edit self, expense: Int) -> Text {
+  reply = @team.finance.post("/expenses/{expense + 1}/void", "")
+  expect_answer(reply, 200, @model.void(expense))
+}
+
+// Picks an expense that has a voucher, has its lines disallowed, voids it, and enters `cost` under
+// its voucher. Finance then tries to hand it to each grant that refused. Single actions would
+// seldom do all of that.
+fn Trial.enter_again(edit self, pick: Pick, cost: ModelExpense) -> Text? {
+  vouched = positions(@model.expenses.size).filter(i => @model.expenses[i].voucher is not none)
+  if vouched.is_empty() { return none }
+  expense = vouched[picked(pick, vouched.size)]
+  while @model.shares.find_where(s => s.expense == expense and s.stage is :submitted | :accepted)
+      is some(at) {
+    _ = @decide_on(at, accepts: false, is_own: true)
+  }
+
+  _ = @void(expense)
+  var answer = @spend(ModelExpense { ..cost, voucher: @model.expenses[expense].voucher })
+  if answer != "201" { return answer }
+  for line in @model.shares.filter(s => s.expense == expense) {
+    part = ModelPart { grant: line.grant, category: cost.category, amount: 1 }
+    answer = @divide(@model.expenses.size - 1, [part])
+  }
+
+  answer
+}
+
+fn Trial.divide(edit self, expense: Int, chosen: [ModelPart]) -> Text {
   var parts = List<ModelPart>(), sent = List<(Int, Jod)>()
   for part in chosen {
-    grant = picked(part.grant, @model.grants.size)
-    has_food = @model.grants[grant].food is not none
+    has_food = @model.grants[part.grant].food is not none
     category: Category = if has_food { part.category } else { :water }
-    parts.push(ModelPart { grant, category, amount: part.amount })
+    parts.push(ModelPart { ..part, category })
 
     at = if has_food { Int(category) } else { 0 }
-    line_id = @team.finance.get("/grants/{grant + 1}").int_at("budget_lines.{at}.id")
+    line_id = @team.finance.get("/grants/{part.grant + 1}").int_at("budget_lines.{at}.id")
     sent.push((line_id, Jod.units(part.amount)))
   }
 
@@ -167,10 +204,15 @@ fn Trial.submit(edit self, grant: Int, through: Day?, chosen: List<Int>?) -> Tex
 }
 
 fn Trial.decide(edit self, pick: Pick, accepts: Bool, is_own: Bool) -> Text? {
-  lines = positions(@model.shares.size).filter_map(i => (i, try @model.shares[i].on_claim))
+  lines = positions(@model.shares.size).filter(i => @model.shares[i].on_claim is not none)
   if lines.is_empty() { return none }
-  (at, on_claim) = lines[picked(pick, lines.size)]
-  (id, share) = (@claim_ids[on_claim], @model.shares[at])
+  @decide_on(lines[picked(pick, lines.size)], accepts, is_own)
+}
+
+// `at` is the line's position among the shares.
+fn Trial.decide_on(edit self, at: Int, accepts: Bool, is_own: Bool) -> Text {
+  share = @model.shares[at]
+  id = @claim_ids[share.on_claim else panic("that share is a line")]
   by: Funder = if (@model.grants[share.grant].donor == :north) == is_own { :north } else { :south }
   if accepts {
     expect_answer(@donor(by).accept(id, share.line), 200, @model.accept(by, at))
@@ -211,8 +253,9 @@ test "the server agrees with a plain model" (
       _ = trial.act(:add_grant(ModelGrant { ..grant, first_day, last_day }))
     }
 
-    for cost in first {
-      _ = trial.act(:spend(ModelExpense { ..cost, day: min(cost.day, today) }))
+    for at, cost in first {
+      voucher = cost.voucher.map(_ => model.VoucherNumber(at))
+      _ = trial.spend(ModelExpense { ..cost, day: min(cost.day, today), voucher })
     }
 
     for grant in 0..3 { _ = trial.submit(grant, none, none) }
@@ -239,7 +282,8 @@ fn likely_grant(edit rng: Rng) -> ModelGrant {
 
 fn likely_expense(edit rng: Rng) -> ModelExpense {
   (place, category) = (one_of(edit rng, Place.all), one_of(edit rng, Category.all))
-  ModelExpense { day: rng.below(4), place, category, amount: 1 + rng.below(150) }
+  voucher: model.VoucherNumber? = if rng.chance(0.3) { rng.below(8) } else { none }
+  ModelExpense { day: rng.below(4), place, category, amount: 1 + rng.below(150), voucher }
 }
 
 fn likely_term(edit rng: Rng) -> Term {
@@ -261,7 +305,7 @@ fn likely_part(edit rng: Rng) -> PickedPart {
 // Mostly the day's work, on recent grants and expenses, so that the books grow.
 fn likely_action(edit rng: Rng) -> Action {
   pick = rng.below(5)
-  match rng.below(24) {
+  match rng.below(26) {
     0 => :add_grant(likely_grant(edit rng))
     1..=3 => :amend(pick, likely_term(edit rng))
     4..=7 => :spend(likely_expense(edit rng))
@@ -274,6 +318,7 @@ fn likely_action(edit rng: Rng) -> Action {
     }
     20 => :accept(pick)
     21..=22 => :disallow(pick)
+    23..=24 => :enter_again(pick, likely_expense(edit rng))
     else => :decide_as_other_donor(pick, rng.chance(0.5))
   }
 }
@@ -310,6 +355,7 @@ test "the server agrees with the model through a long run that meets every answe
       "409 outside_dates",
       "409 over_budget",
       "409 over_cost",
+      "409 voucher_taken",
       "409 would_exclude",
     ]
   })

@@ -8,6 +8,7 @@ pub type Rate = Int where 0 <= it <= 10_000  // In hundredths of a percent.
 pub type Funder = north | south
 pub type Place = azraq | irbid
 pub type Category = food | water
+pub type VoucherNumber = Int where 0 <= it <= 7
 
 pub data ModelGrant {
   donor: Funder,
@@ -19,7 +20,14 @@ pub data ModelGrant {
   food: Fils?,
 }
 
-pub data ModelExpense { day: Day, place: Place, category: Category, amount: Fils }
+pub data ModelExpense {
+  day: Day,
+  place: Place,
+  category: Category,
+  amount: Fils,
+  voucher: VoucherNumber?,
+}
+
 pub data ModelPart { grant: Int, category: Category, amount: Int }
 pub data ModelClaim { grant: Int, rate: Rate }
 pub type Stage = proposed | submitted | accepted | disallowed
@@ -82,10 +90,16 @@ fn only_if(is_broken: Bool, refusal: Str) -> Refusals {
   if is_broken { [refusal] } else { [] }
 }
 
+fn Model.is_same_cost(self, first: Int, second: Int) -> Bool {
+  voucher = @expenses[first].voucher
+  first == second or (voucher is not none and voucher == @expenses[second].voucher)
+}
+
 fn Model.objections(self, expense: Int, part: ModelPart) -> Refusals {
   (terms, cost) = (@grants[part.grant], @expenses[expense])
-  has_disallowed =
-    @shares.any(s => s.expense == expense and s.grant == part.grant and s.stage == :disallowed)
+  has_disallowed = @shares.any(
+    s => @is_same_cost(s.expense, expense) and s.grant == part.grant and s.stage == :disallowed
+  )
 
   only_if(not terms.has_day(cost.day), "409 outside_dates")
     + only_if(not terms.has_place(cost.place), "409 other_location")
@@ -135,6 +149,11 @@ pub fn Model.amend(edit self, grant: Int, terms: ModelGrant) -> Refusals {
 
 pub fn Model.spend(edit self, cost: ModelExpense) -> Refusals {
   if cost.day > @today { return ["400"] }
+  standing = positions(@expenses.size).filter(i => not @voided.has(i))
+  if cost.voucher is not none and standing.any(i => @expenses[i].voucher == cost.voucher) {
+    return ["409 voucher_taken"]
+  }
+
   @expenses.push(cost)
   @offer(@expenses.size - 1, cost.amount)
   []

@@ -1,4 +1,5 @@
 // What each list and report has to show, given the model's books.
+import json
 import time { Date }
 import server/scenarios { Reply, TestClient }
 import ./model { Category, Funder, Model, ModelShare, Place, positions }
@@ -8,6 +9,15 @@ import ./office { Office, shares_in }
 // The model starts on day 3, and a scene on 2027-03-01.
 pub fn date(day: Int) -> Text {
   "{Date.of(2027, 2, 26)?.plus_days(day) else panic("that's a date")}"
+}
+
+// A voucher is typed in one of three ways, by its expense's position.
+pub fn typed_voucher(number: Int, expense: Int) -> Text {
+  match expense % 3 {
+    0 => "PV-{number}"
+    1 => " pv-{number}"
+    else => "Pv-{number} "
+  }
 }
 
 fn fils_at(reply: Reply, path: Str) -> Int {
@@ -23,6 +33,8 @@ pub fn expect_same_expenses(books: Model, team: Office) {
       .filter(s => s.expense == expense)
       .map(s => "{Jod.units(s.amount)} {s.stage.name} on {s.grant + 1}")
     expect shares_in(shown) == shares.join(", ")
+    voucher = books.expenses[expense].voucher.map(number => typed_voucher(number, expense))
+    expect shown.json_at("voucher") == json.encode(voucher)
     expect fils_at(shown, "claimed")
       == books.live(s => s.expense == expense and s.stage != :proposed)
     expect fils_at(shown, "proposed") == proposed_of(books, expense)
