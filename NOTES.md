@@ -3,7 +3,6 @@
 ## Open questions
 SPEC.md is a short brief. Each of these is what the program does until the owner says otherwise.
 
-- **May a disallowed cost be voided, entered again, and claimed from the grant that rejected it?** Yes. The service takes it for a new expense, and that's how a wrong place or date is mended. To stop it, an expense would need a voucher number, or one with a disallowed line could be barred from being voided.
 - **Should a claim have a largest size?** It has none. Other writes wait for it, at about 3,000 lines a second, and one that takes over 30 s fails along with them. A limit would refuse it at once, and finance would split it.
 
 ## Rules that must always hold
@@ -17,6 +16,7 @@ SPEC.md is a short brief. Each of these is what the program does until the owner
 8. A donor sees nothing of an expense's other funding, not even by a gap in ids.
 9. A line's overhead is its grant's rate at the time of claiming, rounded down to the fils.
 10. No two expenses that aren't void share a voucher, even if they're entered at once.
+11. Once a grant has disallowed a voucher's cost, no expense with that voucher is proposed to it or newly claimed from it, however often it's voided and entered again.
 
 ## Other rules
 - A token that's revoked or replaced stops working at once, even for a request that it had already begun to send.

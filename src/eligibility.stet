@@ -15,7 +15,7 @@ pub data Source {
   locations: List<Text>,
   category: Text,
   room: Amount,          // What's left of the line, after what's proposed and what's claimed.
-  has_disallowed: Bool,  // Whether this grant has disallowed any of the expense.
+  has_disallowed: Bool,  // Whether this grant has disallowed any of the cost, in any entry of it.
 }
 
 pub Source is sql.Row

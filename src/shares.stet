@@ -31,15 +31,21 @@ pub fn of_expense(edit tx: Tx, books: Books, expense: Expense) -> List<Share> {
   tx.all<Share>("select * from {books.shares()} where expense_id = {expense.id} order by id")
 }
 
-// Every budget line, as this expense finds it.
+// Every budget line, as this expense finds it. A grant that has disallowed any expense with the
+// same voucher counts as having disallowed this one.
 pub fn sources(books: Books, expense: Expense) -> sql.Rows<Source> {
+  same_cost = books.expenses().where("""
+    id = {expense.id} or voucher_key = (
+      select expense.voucher_key from {books.expenses()} where expense.id = {expense.id})
+    """)
+
   """
     select line.id as budget_line_id, line.grant_id, donor_grant.starts_on, donor_grant.ends_on,
       donor_grant.locations, line.category, line.unspent as room,
-      exists (
-        select 1 from {books.shares()}
-        where share.expense_id = {expense.id} and share.grant_id = line.grant_id
-          and share.status = 'disallowed') as has_disallowed
+      line.grant_id in (
+        select share.grant_id
+        from {same_cost} join {books.shares()} on share.expense_id = expense.id
+        where share.status = 'disallowed') as has_disallowed
     from {balances.of_budget_lines(books)} line
     join {books.grants()} on donor_grant.id = line.grant_id
     """
