@@ -193,9 +193,16 @@ pub Claims is row_ids.Table {
 
 pub fn accounts(_: May<ManageAccounts>) -> Table<Accounts> { Accounts.rows() }
 
-// Program staff may void only what they entered.
-pub fn may_void(caller: May<VoidExpenses>, entered_by: Int) -> Bool {
-  caller.role == :finance or caller.account_id == entered_by
+// Program staff may void only what they entered, and only until a donor has disallowed any of it.
+pub fn check_may_void(caller: May<VoidExpenses>, entered_by: Int, has_disallowed_line: Bool) {
+  if caller.role == :finance { return }
+  if caller.account_id != entered_by {
+    fail error.forbidden("Only finance may void someone else's expense.")
+  }
+
+  if has_disallowed_line {
+    fail error.forbidden("Only finance may void an expense that has a disallowed line.")
+  }
 }
 
 // All of the office's records, whichever donor they're about.

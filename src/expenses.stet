@@ -132,9 +132,9 @@ fn check_voucher_is_free(edit tx: Tx, books: Books, key: Str) {
 fn void_expense(caller: May<VoidExpenses>, edit tx: Tx, id: Int) -> ExpenseView {
   books = caller.books()
   expense = find(edit tx, books, id)
-  if not access.may_void(caller, expense.entered_by) {
-    fail error.forbidden("Only finance may void someone else's expense.")
-  }
+  has_disallowed_line =
+    shares.of_expense(edit tx, books, expense).any(share => share.status == :disallowed)
+  access.check_may_void(caller, expense.entered_by, has_disallowed_line)
 
   if expense.voided_by is not none { fail error.conflict("It's already void.", "already_void") }
   if balances.of_expense(edit tx, books, expense).claimed > 0 {

@@ -77,3 +77,14 @@ test "an expense can't be voided while a claim for it is live" {
     expect shares_in(team.finance.post("/expenses/1/void", "")) == "100.000 disallowed on 1"
   })
 }
+
+test "only finance may void an expense that has a disallowed line, even with no voucher" {
+  with_office(team => {
+    _ = (team.add_grant(Terms { name: "Camps" }), team.add_grant(Terms { name: "Next" }))
+    _ = team.spend(100)
+    expect team.north.disallow(team.make_claim(1), 1).status() == 200
+    expect team.program.post("/expenses/1/void", "").status() == 403
+    expect team.shares(1) == "100.000 disallowed on 1, 100.000 proposed on 2"
+    expect team.finance.post("/expenses/1/void", "").int_at("voided_by") == 3
+  })
+}

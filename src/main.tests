@@ -28,10 +28,10 @@ type Action =
   | add_grant(ModelGrant)
   | amend(grant: Pick, term: Term)
   | spend(ModelExpense)
-  | enter_again(expense: Pick, cost: ModelExpense)
+  | enter_again(expense: Pick, is_finance: Bool, cost: ModelExpense)
   | propose_again(expense: Pick)
   | divide(expense: Pick, parts: PickedParts)
-  | void(expense: Pick)
+  | void(expense: Pick, is_finance: Bool)
   | submit(grant: Pick, through: Day?, expenses: Picks?)
   | accept(line: Pick)
   | disallow(line: Pick)
@@ -61,7 +61,7 @@ fn Trial.act(edit self, action: Action) -> Text? {
       expect_answer(@team.post_grant(@terms(grant)), 201, @model.add_grant(grant))
     :amend(pick, term) => @amend(picked(pick, grants), term)
     :spend(cost) => @spend(cost)
-    :enter_again(pick, cost) => @enter_again(pick, cost)
+    :enter_again(pick, is_finance, cost) => @enter_again(pick, is_finance, cost)
     :propose_again(pick) => {
       expense = picked(pick, expenses)
       expect_answer(@team.propose_again(expense + 1), 200, @model.propose_again(expense))
@@ -76,7 +76,7 @@ fn Trial.act(edit self, action: Action) -> Text? {
         }
       }),
     )
-    :void(pick) => @void(picked(pick, expenses))
+    :void(pick, is_finance) => @void(picked(pick, expenses), is_finance)
     :submit(pick, through, chosen) => {
       @submit(picked(pick, grants), through, chosen.map(all => all.map(p => picked(p, expenses))))
     }
@@ -147,15 +147,16 @@ fn Trial.spend(edit self, cost: ModelExpense) -> Text {
   expect_answer(@team.enter(receipt), 201, @model.spend(cost))
 }
 
-fn Trial.void(edit self, expense: Int) -> Text {
-  reply = @team.finance.post("/expenses/{expense + 1}/void", "")
-  expect_answer(reply, 200, @model.void(expense))
+fn Trial.void(edit self, expense: Int, is_finance: Bool) -> Text {
+  caller = if is_finance { @team.finance } else { @team.program }
+  reply = caller.post("/expenses/{expense + 1}/void", "")
+  expect_answer(reply, 200, @model.void(expense, is_finance))
 }
 
 // Picks an expense that has a voucher, has its lines disallowed, voids it, and enters `cost` under
 // its voucher. Finance then tries to hand it to each grant that refused. Single actions would
 // seldom do all of that.
-fn Trial.enter_again(edit self, pick: Pick, cost: ModelExpense) -> Text? {
+fn Trial.enter_again(edit self, pick: Pick, is_finance: Bool, cost: ModelExpense) -> Text? {
   vouched = positions(@model.expenses.size).filter(i => @model.expenses[i].voucher is not none)
   if vouched.is_empty() { return none }
   expense = vouched[picked(pick, vouched.size)]
@@ -164,7 +165,7 @@ fn Trial.enter_again(edit self, pick: Pick, cost: ModelExpense) -> Text? {
     _ = @decide_on(at, accepts: false, is_own: true)
   }
 
-  _ = @void(expense)
+  if @void(expense, is_finance) == "403" { return "403" }
   var answer = @spend(ModelExpense { ..cost, voucher: @model.expenses[expense].voucher })
   if answer != "201" { return answer }
   for line in @model.shares.filter(s => s.expense == expense) {
@@ -311,14 +312,14 @@ fn likely_action(edit rng: Rng) -> Action {
     4..=7 => :spend(likely_expense(edit rng))
     8..=9 => :propose_again(pick)
     10..=14 => :divide(pick, List.filled_by(1 + rng.below(2), _ => likely_part(edit rng)))
-    15 => :void(pick)
+    15 => :void(pick, rng.chance(0.5))
     16..=19 => {
       through: Day? = if rng.chance(0.3) { rng.below(4) } else { none }
       :submit(pick, through, if rng.chance(0.3) { [rng.below(3)] } else { none })
     }
     20 => :accept(pick)
     21..=22 => :disallow(pick)
-    23..=24 => :enter_again(pick, likely_expense(edit rng))
+    23..=24 => :enter_again(pick, rng.chance(0.5), likely_expense(edit rng))
     else => :decide_as_other_donor(pick, rng.chance(0.5))
   }
 }
@@ -343,6 +344,7 @@ test "the server agrees with the model through a long run that meets every answe
       "200",
       "201",
       "400",
+      "403",
       "404",
       "409 already_decided",
       "409 already_disallowed",

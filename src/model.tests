@@ -180,7 +180,12 @@ pub fn Model.divide(edit self, expense: Int, parts: [ModelPart]) -> Refusals {
   refusals
 }
 
-pub fn Model.void(edit self, expense: Int) -> Refusals {
+// If it isn't finance that asks, it's whoever entered the expense.
+pub fn Model.void(edit self, expense: Int, is_finance: Bool) -> Refusals {
+  if not is_finance and @shares.any(s => s.expense == expense and s.stage == :disallowed) {
+    return ["403"]
+  }
+
   if @voided.has(expense) { return ["409 already_void"] }
   if @live(s => s.expense == expense and s.stage != :proposed) > 0 { return ["409 claimed"] }
   @withdraw(expense)

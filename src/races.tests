@@ -63,3 +63,14 @@ test "a line that's accepted as it's disallowed stays disallowed" {
     expect team.north.client.get("/claims/{made}").json_at("due") == "0.000"
   })
 }
+
+test "program staff can't void an expense as its line is being disallowed" {
+  set_time_limit(5m)
+  with_a_proposal(team => {
+    made = team.make_claim(1)
+    (disallowed, voided) =
+      race(() => team.north.disallow(made, 1), () => team.program.post("/expenses/1/void", ""))
+    expect disallowed.status() == 200 and voided.status() is 403 | 409
+    expect team.shares(1) == "100.000 disallowed on 1, 100.000 proposed on 2"
+  })
+}

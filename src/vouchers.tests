@@ -119,6 +119,7 @@ fn with_a_rejected_voucher(scene: fn(Office)) {
   with_winter_and_camps(team => {
     _ = team.enter(trucking("PV-17"))
     expect team.north.disallow(team.make_claim(winter), 1).json_at("cost") == "600.000"
+    expect team.program.post("/expenses/1/void", "").status() == 403
     expect team.finance.post("/expenses/1/void", "").status() == 200
     scene(team)
   })
@@ -163,6 +164,15 @@ test "an entry with another voucher, or with none, is a new cost" {
       expect shares_in(entered) == "600.000 proposed on {winter}, 400.000 proposed on {camps}"
       expect team.north.disallow(team.make_claim(winter), 1).status() == 200
       expect team.finance.post("/expenses/{entered.int_at("id")}/void", "").status() == 200
+    }
+  })
+}
+
+test "program staff may void a later entry that has no line, and its voucher stays rejected" {
+  with_a_rejected_voucher(team => {
+    for id in 2..=4 {
+      expect shares_in(team.enter(trucking("PV-17"))) == "1000.000 proposed on {camps}"
+      expect team.program.post("/expenses/{id}/void", "").status() == 200
     }
   })
 }
