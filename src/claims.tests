@@ -1,6 +1,7 @@
 import tasks
 import server/scenarios { move_clock }
-import ./office { Receipt, Terms, new_donor, water, with_office }
+import ./database
+import ./office { Receipt, Terms, add_person, new_donor, water, with_office, with_upgraded_server }
 
 with scenarios
 
@@ -133,5 +134,43 @@ test "a grant's claims are listed in the order of their numbers, whatever the cl
 
     listed = team.north.client.get("/claims")
     expect listed.int_at("items.0.number") == 1 and listed.int_at("items.1.number") == 2
+  })
+}
+
+// Camps has 20,001 proposed expenses of 0.100. The first was spent a day after the rest.
+const long_backlog: Sql = """
+  insert into donor (name) values ('North');
+  insert into donor_grant (donor_id, name, starts_on, ends_on, locations, overhead_percent)
+  values (1, 'Camps', '2026-01-01', '2027-12-31', array['azraq'], 10);
+  insert into budget_line (grant_id, category, budget) values (1, 'water', 5000);
+  insert into expense (spent_on, location, category, amount, description, entered_by)
+  select date '2026-12-15' + (n = 1)::int, 'azraq', 'water', 0.1, 'Trucking', 1
+  from generate_series(1, 20001) n;
+  insert into share (expense_id, grant_id, budget_line_id, amount, status)
+  select id, 1, 1, amount, 'proposed' from expense;
+  analyze expense, share
+  """
+
+test "a claim may have 20,000 lines, and a larger one uses no number" {
+  set_time_limit(5m)
+  with_upgraded_server(database.Migrations.steps.size, long_backlog, () => {
+    finance = add_person("finance")
+    for selection in [`{}`, `{"through":"2026-12-16"}`] {
+      refused = finance.post("/grants/1/claims", selection)
+      expect refused.status() == 409 and refused.text_at("code") == "too_many_lines"
+      expect refused.text_at("error")
+        == "A claim may have at most 20000 lines. Split it by `through` or `expense_ids`."
+    }
+
+    expect finance.get("/claims").int_at("items.size") == 0
+    expect finance.get("/grants/1").json_at("budget_lines.0.proposed") == "2000.100"
+
+    first = finance.post("/grants/1/claims", `{"through":"2026-12-15"}`)
+    expect first.int_at("number") == 1 and first.int_at("lines") == 20_000
+    expect first.json_at("due") == "2200.000"
+
+    second = finance.post("/grants/1/claims", `{}`)
+    expect second.int_at("number") == 2 and second.int_at("lines") == 1
+    expect second.json_at("due") == "0.110"
   })
 }

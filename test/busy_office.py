@@ -14,7 +14,8 @@ EXPENSES = int(sys.argv[1]) if len(sys.argv) > 1 else 600
 PORTS = [int(os.environ["PORT"]), int(os.environ["PORT"]) + 1]
 ADMIN = "an admin's token for this script"
 LARGEST = 1_000_000_000
-LONG_CLAIM = 12_000
+LONG_CLAIM = 20_000
+BACKLOG = 30_000
 
 
 def call(token, method, path, body=None, expect=200, copy=0):
@@ -102,21 +103,27 @@ def claims_at_once(program, finance):
 
 
 def long_claim(program, finance):
-    """A claim that takes seconds, while staff go on entering expenses on the same grant."""
+    """A backlog that's too large to claim, and then the largest claim, which takes seconds, while
+    staff go on entering expenses on the same grant."""
     grant = add_grant(finance, "Long", "2020-12-31", {"cash": LARGEST})
     subprocess.run(["psql", os.environ["DATABASE_URL"], "--quiet", "--command", f"""
         with spent as (
           insert into expense (spent_on, location, category, amount, description, entered_by)
-          select '2020-06-01', 'azraq', 'cash', 10, 'Cash', 1 from generate_series(1, {LONG_CLAIM})
+          select date '2020-05-31' + (n > {LONG_CLAIM})::int, 'azraq', 'cash', 10, 'Cash', 1
+          from generate_series(1, {BACKLOG}) n
           returning id)
         insert into share (expense_id, grant_id, budget_line_id, amount, status)
         select id, {grant["id"]}, {grant["budget_lines"][0]["id"]}, 10, 'proposed' from spent;
         analyze expense, share"""], check=True)
 
     path = f"/grants/{grant['id']}"
+    began = time.monotonic()
+    refused = timed("refused claim", lambda: call(finance, "POST", f"{path}/claims", {}, 409))
+    assert refused["code"] == "too_many_lines" and time.monotonic() - began < 3, refused
+
     with ThreadPoolExecutor(1) as pool:
         claim = pool.submit(timed, "long claim", lambda: call(
-            finance, "POST", f"{path}/claims", {}, 201))
+            finance, "POST", f"{path}/claims", {"through": "2020-05-31"}, 201))
         entered = 0
         while not claim.done():
             spend(program, "cash", 10, entered)
@@ -124,8 +131,8 @@ def long_claim(program, finance):
             time.sleep(0.1)
 
     line = call(finance, "GET", path)["budget_lines"][0]
-    assert line["claimed"] == claim.result()["cost"] >= 10 * LONG_CLAIM, line
-    assert line["claimed"] + line["proposed"] == 10 * (LONG_CLAIM + entered), line
+    assert line["claimed"] == claim.result()["cost"] == 10 * LONG_CLAIM, line
+    assert line["claimed"] + line["proposed"] == 10 * (BACKLOG + entered), line
 
 
 def largest_requests(program, finance):
