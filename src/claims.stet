@@ -159,6 +159,9 @@ fn submit(finance: May<ManageMoney>, edit tx: Tx, id: Int, selection: Selection)
 const lines_per_statement = 200
 
 fn add_lines(edit tx: Tx, books: Books, claim_id: Int, proposed: [Proposed], rate: Percent) {
+  // Every other write waits for this, so no route may ask it for more than it can do in seconds.
+  proved require proposed.size <= 20_000
+
   var added = 0
   for batch in proposed.chunks(lines_per_statement) {
     ids = batch.map(share => share.id)

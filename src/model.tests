@@ -209,6 +209,7 @@ pub fn Model.submit(edit self, grant: Int, through: Day?, chosen: List<Int>?) ->
   }
 
   if waiting.is_empty() { return ["409 nothing_to_claim"] }
+  if waiting.size > 20_000 { return ["409 too_many_lines"] }
   for index, at in waiting {
     @shares[at] = ModelShare {
       ..@shares[at],
