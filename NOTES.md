@@ -1,9 +1,7 @@
 # Notes
 
 ## Open questions
-SPEC.md is a short brief. Each of these is what the program does until the owner says otherwise.
-
-- **Should a claim have a largest size?** It has none. Other writes wait for it, at about 3,000 lines a second, and one that takes over 30 s fails along with them. A limit would refuse it at once, and finance would split it.
+None.
 
 ## Rules that must always hold
 1. The live claims for an expense never add up to more than it cost. A claim's line is live unless it has been disallowed.

@@ -102,16 +102,30 @@ Selection is Json { null_is_none = false }
 
 data Proposed is Row { id: Int, expense_id: Int, amount: Price }
 
+const max_lines = 20_000
+
 // Returns the shares in the order of their spending.
 fn selected(edit tx: Tx, books: Books, grant_id: Int, selection: Selection) -> List<Proposed> {
+  claim if succeeds { result.size <= max_lines }
+
   var spending = books.expenses()
   if selection.through is some(day) { spending = spending.where("spent_on <= {day}") }
   if selection.expense_ids is some(ids) { spending = spending.where("id = any({ids})") }
 
+  // The limit comes before the sort, so that a refusal needn't read the whole backlog.
   found = tx.all<Proposed>("""
-    select share.* from {books.shares()} join {spending} on expense.id = share.expense_id
-    where grant_id = {grant_id} and status = 'proposed' order by spent_on, expense_id
+    select * from (
+      select share.*, spent_on from {books.shares()} join {spending} on expense.id = share.expense_id
+      where grant_id = {grant_id} and status = 'proposed' limit {max_lines + 1}) waiting
+    order by spent_on, expense_id
     """)
+
+  if found.size > max_lines {
+    fail error.conflict(
+      "A claim may have at most {max_lines} lines. Split it by `through` or `expense_ids`.",
+      "too_many_lines",
+    )
+  }
 
   if selection.expense_ids is some(ids)
       and not Set.of(found.map(share => share.expense_id)).has_all(Set.of(ids)) {

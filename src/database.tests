@@ -206,6 +206,28 @@ test "an expense from the first release has no voucher" {
   })
 }
 
+const a_large_old_claim: Sql = """
+  {first_release_books};
+  insert into expense (spent_on, location, category, amount, description, entered_by)
+  select '2027-02-15', 'azraq', 'water', 0.001, 'Trucking', 1 from generate_series(1, 20000);
+  insert into share
+    (expense_id, grant_id, budget_line_id, amount, status, claim_id, line_number, overhead)
+  select id, 1, 1, amount, 'submitted', 1, id, 0 from expense where id > 1;
+  analyze expense, share
+  """
+
+test "a stored claim of over 20,000 lines can still be read and decided" {
+  set_time_limit(5m)
+  with_upgraded_server(first_release_steps, a_large_old_claim, () => {
+    north = office.account_of_donor(1, "North")
+    expect north.client.get("/claims/1/lines").int_at("items.0.number") == 1
+    expect north.accept(1, 20_001).status() == 200 and north.disallow(1, 20_001).status() == 200
+
+    listed = north.client.get("/claims")
+    expect listed.int_at("items.0.lines") == 20_001 and listed.json_at("items.0.due") == "82.999"
+  })
+}
+
 fn changing_the_line(columns: Sql) -> Sql { "update share set {columns} where line_number = 1" }
 
 test "the database refuses to take back or to alter a decision" {
