@@ -137,7 +137,8 @@ test "a grant's claims are listed in the order of their numbers, whatever the cl
   })
 }
 
-// Camps has 20,001 proposed expenses of 0.100. The first was spent a day after the rest.
+// Camps has 20,001 proposed expenses of 0.100. The first was spent a day after the rest. Postgres
+// has no statistics on them yet, and a claim mustn't need any to be made in time.
 const long_backlog: Sql = """
   insert into donor (name) values ('North');
   insert into donor_grant (donor_id, name, starts_on, ends_on, locations, overhead_percent)
@@ -147,8 +148,7 @@ const long_backlog: Sql = """
   select date '2026-12-15' + (n = 1)::int, 'azraq', 'water', 0.1, 'Trucking', 1
   from generate_series(1, 20001) n;
   insert into share (expense_id, grant_id, budget_line_id, amount, status)
-  select id, 1, 1, amount, 'proposed' from expense;
-  analyze expense, share
+  select id, 1, 1, amount, 'proposed' from expense
   """
 
 test "a claim may have 20,000 lines, and a larger one uses no number" {
