@@ -347,5 +347,14 @@ pub Migrations is db.Schema {
       "expense",
       "(new.voucher, new.voucher_key) is not distinct from (old.voucher, old.voucher_key)",
     ),
+    // The rules look up an expense's shares on one grant. Without this index or any statistics,
+    // Postgres reads all of the grant's shares for each line of a claim.
+    db.step(
+      "index_share_by_expense_and_grant",
+      """
+        create index share_by_expense_and_grant on share (expense_id, grant_id);
+        drop index share_by_expense
+        """,
+    ),
   ]
 }
