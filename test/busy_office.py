@@ -18,7 +18,7 @@ LONG_CLAIM = 20_000
 BACKLOG = 30_000
 
 
-def call(token, method, path, body=None, expect=200, copy=0):
+def send(token, method, path, body, copy):
     connection = http.client.HTTPConnection("127.0.0.1", PORTS[copy % 2], timeout=60)
     headers = {"authorization": f"Bearer {token}", "content-type": "application/json"}
     text = None if body is None else json.dumps(body, separators=(",", ":"))
@@ -26,7 +26,12 @@ def call(token, method, path, body=None, expect=200, copy=0):
     reply = connection.getresponse()
     answer = reply.read()
     connection.close()
-    assert reply.status == expect, (method, path, reply.status, answer[:300])
+    return reply.status, answer
+
+
+def call(token, method, path, body=None, expect=200, copy=0):
+    status, answer = send(token, method, path, body, copy)
+    assert status == expect, (method, path, status, answer[:300])
     return json.loads(answer, parse_float=Decimal)
 
 
@@ -102,6 +107,14 @@ def claims_at_once(program, finance):
     assert numbers == list(range(1, 101)), numbers
 
 
+def vouchers_at_once(program):
+    for number in range(20):
+        receipt = {"spent_on": "2020-06-01", "location": "azraq", "category": "soap", "amount": 1,
+                   "description": "Soap", "voucher": f"PV-{number}".ljust(64, "م")}
+        statuses = at_once(8, lambda i: send(program, "POST", "/expenses", receipt, i)[0])
+        assert sorted(statuses) == [201] + 7 * [409], statuses
+
+
 def long_claim(program, finance):
     """A backlog that's too large to claim, and then the largest claim, which takes seconds, while
     staff go on entering expenses on the same grant."""
@@ -166,6 +179,7 @@ def main():
         program, finance, donor = person("program"), person("finance"), person("donor", donor_id=1)
         many_at_once(program, finance, donor)
         claims_at_once(program, finance)
+        vouchers_at_once(program)
         long_claim(program, finance)
         largest_requests(program, finance)
     finally:
