@@ -4,17 +4,19 @@
 None.
 
 ## Rules that must always hold
-1. The live claims for an expense never add up to more than it cost. A claim's line is live unless it has been disallowed.
+1. An expense's live cost and proposals never add up to more than it cost. A line's live cost is its cost less its credits, which are what its donor has disallowed and what finance has withdrawn.
 2. No cost goes to a grant whose dates, location or category exclude it.
-3. Disallowing a cost also reverses the overhead claimed on it.
+3. Crediting a cost also reverses the overhead claimed on it. A line keeps its original overhead × live cost ÷ original cost, rounded down to the fils, so crediting an amount in pieces reverses the same as crediting it in one go.
 4. No budget line is charged more than the donor put in it.
 5. The service proposes the grant that ends soonest first, and offers a rejected cost to the other eligible grants, never to the one that rejected it.
-6. A grant's claims are numbered 1, 2, 3 with no gap or repeat, none is dated before an earlier one, and what was claimed is never rewritten. A claim never gains or loses a line, and a decision stands, except that an accepted line may be disallowed.
-7. Only a grant's own donor decides on its claims, and no donor sees another's.
+6. A grant's claims are numbered 1, 2, 3 with no gap or repeat, none is dated before an earlier one, and what was claimed is never rewritten. A claim never gains or loses a line, and a decision stands, except that an accepted line may be credited.
+7. Only a grant's own donor accepts or disallows its lines, only finance withdraws from them, and no donor sees another's claims.
 8. A donor sees nothing of an expense's other funding, not even by a gap in ids.
 9. A line's overhead is its grant's rate at the time of claiming, rounded down to the fils.
 10. No two expenses that aren't void share a voucher, even if they're entered at once.
-11. Once a grant has disallowed a voucher's cost, no expense with that voucher is proposed to it or newly claimed from it, however often it's voided and entered again.
+11. Once a grant has disallowed any of a voucher's cost, no expense with that voucher is proposed to it or newly claimed from it, however often it's voided and entered again.
+12. A line's credits never add up to more than its cost or its overhead, even if they're sent at once.
+13. A claim's `due` is its original cost and overhead, less those of its listed credits. A credit is never changed or removed, and a claim's credits are numbered 1, 2, 3 with no gap or repeat.
 
 ## Other rules
 - A token that's revoked or replaced stops working at once, even for a request that it had already begun to send.
@@ -25,12 +27,14 @@ None.
 - A proposal holds its money in the budget line, so expenses get a line's money in the order that they're entered.
 - Of two grants that end on the same day, the one that was recorded first is used first.
 - An expense that no grant can take is still recorded, as unfunded.
-- A claim can't be edited or withdrawn. To undo a line, its donor disallows it.
-- A donor may disallow a line that it had accepted, as after an audit. A disallowed line is final, and its money goes back to the budget line.
-- Once a grant has disallowed any of an expense, it's offered no more of it, and what was still proposed on it is offered elsewhere too. Its other lines for that expense stay for the donor to decide.
+- A claim can't be edited. To undo some or all of a line, its donor disallows it or finance withdraws it.
+- An accepted line may still be credited, as after an audit. Credited money goes back to the budget line, and a line with no live cost is final.
+- A credit is never dated before an earlier one of its claim, whatever the clock says.
+- A withdrawn amount stays unfunded until finance acts, even if more of the expense is then disallowed and offered elsewhere.
+- Once a grant has disallowed any of an expense, it's offered no more of it, and what was still proposed on it is offered elsewhere too. The rest of the line, and its other lines for that expense, stay for the donor to decide.
 - A new grant, or money that comes free, doesn't move other expenses' proposals or fund them by itself. Finance asks for a new proposal.
-- An expense can't be edited. One that's wrong is voided and entered again, which is refused while a claim for it is live.
-- An amendment is refused if it would exclude, or leave no budget for, a cost that's proposed or claimed. A new overhead rate applies only to later claims.
+- An expense can't be edited. One that's wrong is voided and entered again, which is refused while any of its lines has live cost.
+- An amendment is refused if it would exclude, or leave no budget for, a cost that's proposed or live on a claim. A new overhead rate applies only to later claims.
 - The report on lapsing money leaves out a grant that has ended or is fully claimed. What's still proposed on one that has ended is in the report on unclaimed spending.
 
 ### Decided by the owner
@@ -42,5 +46,4 @@ None.
 - An admin is trusted with everyone's tokens.
 - The time that a reply takes needn't be hidden.
 - A grant's locations and budget lines have no limit but a request's size.
-- A line is accepted or disallowed whole, for now.
 - There's no last day for claiming, for now. A cost from inside a grant's dates can be proposed and claimed after the grant has ended.
