@@ -54,7 +54,7 @@ fn amend(finance: May<ManageMoney>, edit tx: Tx, id: Int, change: Amendment) -> 
 fn check_shares_stay_eligible(edit tx: Tx, books: Books, grant: Grant) {
   excluded = tx.one<Int>("""
     select expense_id from {books.shares()} join {books.expenses()} on expense.id = share.expense_id
-    where grant_id = {grant.id} and status <> 'disallowed'
+    where grant_id = {grant.id} and status not in ('disallowed', 'withdrawn')
       and (spent_on not between {grant.starts_on} and {grant.ends_on}
         or location <> all({grant.locations}))
     order by expense_id limit 1

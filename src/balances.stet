@@ -54,7 +54,10 @@ pub fn of_expense(edit tx: Tx, books: Books, expense: Expense) -> ExpenseBalance
   row.required(tx.find<ExpenseBalance>(of_expenses(books), expense.id))
 }
 
+// Only a line's live cost counts as claimed.
 const totals: Sql = """
-  coalesce(sum(share.amount) filter (where status in ('submitted', 'accepted')), 0) as claimed,
+  coalesce(
+    sum(share.amount - cost_disallowed - cost_withdrawn) filter (where status <> 'proposed'),
+    0) as claimed,
   coalesce(sum(share.amount) filter (where status = 'proposed'), 0) as proposed
   """

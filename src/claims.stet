@@ -49,7 +49,8 @@ fn with_totals(view: DonorsView) -> sql.Rows<StoredClaim> {
         count(*) filter (where status = 'submitted') as undecided_lines,
         coalesce(sum(amount), 0) as cost,
         coalesce(sum(overhead), 0) as overhead,
-        coalesce(sum(amount) filter (where status = 'disallowed'), 0) as cost_disallowed,
+        coalesce(sum(cost_disallowed), 0) as cost_disallowed,
+        coalesce(sum(cost_withdrawn), 0) as cost_withdrawn,
         coalesce(sum(overhead_reversed), 0) as overhead_reversed
       from {view.lines()} where share.claim_id = claim.id) totals
     """
@@ -70,7 +71,7 @@ fn show_claim(caller: May<ReadClaims>, id: Int) -> Claim {
 
 // A share as its donor sees it, which says nothing of who pays for the rest of the expense. It
 // goes by its number, because gaps in the shares' ids would count those on other grants.
-pub data Line is Json, Row {
+pub data Line is Row {
   number: Int,
   expense_id: Id<Expenses>,
   spent_on: Date,
@@ -80,6 +81,8 @@ pub data Line is Json, Row {
   standing: format.Flat<Standing>,
   reason: Text?,
 }
+
+pub Line is Json { writes_null = true }
 
 pub fn lines_of(view: DonorsView, claim_id: Int) -> sql.Rows<Line> {
   """

@@ -100,7 +100,7 @@ test "a line shows its own share of an expense, and nothing more" {
     expect team.north.accept(team.make_claim(1), 1).body
       == `{"number":1,"expense_id":1,"spent_on":"2027-02-15","location":"azraq","category":"water",`
         + `"description":"Water trucking","status":"accepted","cost":100.000,"overhead":7.000,`
-        + `"overhead_reversed":0.000}`
+        + `"cost_disallowed":0.000,"cost_withdrawn":0.000,"overhead_reversed":0.000,"reason":null}`
   })
 }
 

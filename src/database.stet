@@ -356,5 +356,123 @@ pub Migrations is db.Schema {
         drop index share_by_expense
         """,
     ),
+    // A share's live cost is its amount less these two. An older build would count the whole
+    // amount. The checks start at once, so one that's still serving can't disallow a line after the
+    // fill.
+    db.step(
+      "add_credited_cost",
+      """
+        alter table share
+          add column cost_disallowed numeric(13, 3) not null default 0 check (cost_disallowed >= 0),
+          add column cost_withdrawn numeric(13, 3) not null default 0 check (cost_withdrawn >= 0),
+          add constraint credits_fit_their_line check (
+            cost_disallowed + cost_withdrawn <= case status when 'proposed' then 0 else amount end),
+          drop constraint share_status_check,
+          add constraint status_follows_live_cost check (
+            case
+              when cost_disallowed + cost_withdrawn < amount
+                then status in ('proposed', 'submitted', 'accepted')
+              when cost_disallowed > 0 then status = 'disallowed'
+              else status = 'withdrawn'
+            end) not valid,
+          drop constraint disallowing_reverses_overhead,
+          add constraint crediting_reverses_overhead check (
+            overhead_reversed = coalesce(
+              overhead
+                - 0.001 * div(1000 * overhead * (amount - cost_disallowed - cost_withdrawn), amount),
+              0)) not valid
+        """,
+    ).block_rollback(),
+    db.step(
+      "fill_cost_disallowed",
+      "update share set cost_disallowed = amount where status = 'disallowed'",
+    ),
+    db.step(
+      "check_credited_cost",
+      """
+        alter table share
+          validate constraint status_follows_live_cost,
+          validate constraint crediting_reverses_overhead
+        """,
+    ),
+    // Each of these seven replaces a rule that took a line to be wholly live or wholly disallowed.
+    db_rules.always(
+      "live_cost_fits_its_expense",
+      "expense",
+      """
+        amount >= (
+          select coalesce(sum(amount - cost_disallowed - cost_withdrawn), 0) from share
+          where expense_id = expense.id)
+        """,
+    ),
+    db_rules.drop("expense_is_claimed_once"),
+    db_rules.always(
+      "live_cost_fits_its_budget_line",
+      "budget_line",
+      """
+        budget >= (
+          select coalesce(sum(amount - cost_disallowed - cost_withdrawn), 0) from share
+          where budget_line_id = budget_line.id)
+        """,
+    ),
+    db_rules.drop("budget_line_is_not_overspent"),
+    db_rules.always(
+      "live_cost_is_eligible",
+      "share",
+      """
+        status in ('disallowed', 'withdrawn') or exists (
+          select 1 from expense, donor_grant, budget_line
+          where expense.id = share.expense_id and donor_grant.id = share.grant_id
+            and budget_line.id = share.budget_line_id
+            and expense.spent_on between donor_grant.starts_on and donor_grant.ends_on
+            and expense.location = any (donor_grant.locations)
+            and expense.category = budget_line.category)
+        """,
+    ),
+    db_rules.drop("share_is_eligible"),
+    db_rules.always(
+      "void_expense_has_no_live_cost",
+      "expense",
+      """
+        voided_by is null or not exists (
+          select 1 from share
+          where expense_id = expense.id and status not in ('disallowed', 'withdrawn'))
+        """,
+    ),
+    db_rules.drop("void_expense_is_not_claimed"),
+    db_rules.always(
+      "disallowed_cost_goes_elsewhere",
+      "share",
+      """
+        status <> 'proposed' or not exists (
+          select 1 from share rejected
+          where rejected.expense_id = share.expense_id and rejected.grant_id = share.grant_id
+            and rejected.cost_disallowed > 0)
+        """,
+    ),
+    db_rules.drop("rejected_cost_goes_elsewhere"),
+    db_rules.on_update(
+      "disallowed_cost_is_not_claimed_again",
+      "share",
+      """
+        old.status <> 'proposed' or new.status = 'proposed' or not exists (
+          select 1 from share
+          where expense_id = new.expense_id and grant_id = new.grant_id and cost_disallowed > 0)
+        """,
+    ),
+    db_rules.drop("rejected_cost_is_not_claimed_again"),
+    db_rules.on_insert(
+      "disallowed_voucher_goes_elsewhere",
+      "share",
+      """
+        not exists (
+          select 1 from expense, expense other, share rejected
+          where expense.id = new.expense_id
+            and other.voucher_key = expense.voucher_key and other.id <> expense.id
+            and rejected.expense_id = other.id and rejected.grant_id = new.grant_id
+            and rejected.cost_disallowed > 0)
+        """,
+    ),
+    db_rules.drop("rejected_voucher_goes_elsewhere"),
   ]
 }

@@ -36,19 +36,19 @@ fn with_a_share(scene: fn(Office)) {
 
 test "the database refuses shares that pass their expense or their budget line" {
   with_a_share(_ => {
-    expect_broken("expense_is_claimed_once", "update share set amount = 60.001")
-    expect_broken("expense_is_claimed_once", "update expense set amount = 59.999")
-    expect_broken("void_expense_is_not_claimed", "update expense set voided_by = 1")
-    expect_broken("budget_line_is_not_overspent", "update budget_line set budget = 59.999")
+    expect_broken("live_cost_fits_its_expense", "update share set amount = 60.001")
+    expect_broken("live_cost_fits_its_expense", "update expense set amount = 59.999")
+    expect_broken("void_expense_has_no_live_cost", "update expense set voided_by = 1")
+    expect_broken("live_cost_fits_its_budget_line", "update budget_line set budget = 59.999")
   })
 }
 
 test "the database refuses a share that its grant excludes" {
   with_a_share(_ => {
-    expect_broken("share_is_eligible", "update expense set spent_on = '2026-12-31'")
-    expect_broken("share_is_eligible", "update donor_grant set ends_on = '2027-02-14'")
-    expect_broken("share_is_eligible", "update expense set location = 'irbid'")
-    expect_broken("share_is_eligible", "update budget_line set category = 'food'")
+    expect_broken("live_cost_is_eligible", "update expense set spent_on = '2026-12-31'")
+    expect_broken("live_cost_is_eligible", "update donor_grant set ends_on = '2027-02-14'")
+    expect_broken("live_cost_is_eligible", "update expense set location = 'irbid'")
+    expect_broken("live_cost_is_eligible", "update budget_line set category = 'food'")
   })
 }
 
@@ -69,11 +69,15 @@ test "the database refuses to rewrite a claim, or to skip a number" {
 test "the database refuses to keep a disallowed line's overhead, or to revive the line" {
   with_a_share(team => {
     made = team.make_claim(1)
-    expect_broken("disallowing_reverses_overhead", "update share set status = 'disallowed'")
+    expect_broken(
+      "crediting_reverses_overhead",
+      "update share set status = 'disallowed', cost_disallowed = amount",
+    )
+    expect_broken("status_follows_live_cost", "update share set status = 'withdrawn'")
     expect team.north.disallow(made, 1).status() == 200
     expect_broken(
       "disallowed_line_is_final",
-      "update share set status = 'accepted', overhead_reversed = 0, reason = null",
+      "update share set status = 'accepted', cost_disallowed = 0, overhead_reversed = 0, reason = null",
     )
   })
 }
@@ -82,7 +86,7 @@ test "the database refuses to propose a cost to the grant that disallowed it" {
   with_a_share(team => {
     expect team.north.disallow(team.make_claim(1), 1).status() == 200
     expect_broken(
-      "rejected_cost_goes_elsewhere",
+      "disallowed_cost_goes_elsewhere",
       """
         insert into share (expense_id, grant_id, budget_line_id, amount, status)
         values (1, 1, 1, 1, 'proposed')
@@ -257,7 +261,8 @@ test "the database takes a decision only in the name of the grant's own donor" {
     expect_broken("only_its_donor_decides_a_line", changing_the_line("{accepted}, decided_by = 6"))
     expect_allowed(changing_the_line("{accepted}, decided_by = 5"))
 
-    disallowed: Sql = "status = 'disallowed', overhead_reversed = overhead"
+    disallowed: Sql =
+      "status = 'disallowed', cost_disallowed = amount, overhead_reversed = overhead"
     expect_broken("line_records_its_decision", changing_the_line(disallowed))
     expect_allowed(changing_the_line("{disallowed}, reason = 'No receipt'"))
   })
@@ -302,7 +307,7 @@ test "the database refuses to claim a rejected cost from the same grant in one s
   with_a_line((team, made) => {
     expect team.north.disallow(made, 1).status() == 200
     expect_broken(
-      "rejected_cost_is_not_claimed_again",
+      "disallowed_cost_is_not_claimed_again",
       """
         do $$ begin
           insert into claim (id, grant_id, number, line_count, submitted_by) values (2, 1, 2, 1, 1);
@@ -345,14 +350,14 @@ test "the database keeps a voucher's cost from the grant that disallowed it" {
     expect_allowed(entering("'pv-17'", "'pv-17'"))
 
     expect_broken(
-      "rejected_voucher_goes_elsewhere",
+      "disallowed_voucher_goes_elsewhere",
       """
         insert into share (expense_id, grant_id, budget_line_id, amount, status)
         values (2, 1, 1, 60, 'proposed')
         """,
     )
     expect_broken(
-      "rejected_voucher_goes_elsewhere",
+      "disallowed_voucher_goes_elsewhere",
       """
         do $$ begin
           insert into claim (id, grant_id, number, line_count, submitted_by) values (2, 1, 2, 1, 1);

@@ -77,7 +77,8 @@ fn decide(
 
   tx.must_change("""
     update {view.lines()}
-    set status = {decided.status}, overhead_reversed = {decided.overhead_reversed},
+    set status = {decided.status}, cost_disallowed = {decided.cost_disallowed},
+      overhead_reversed = {decided.overhead_reversed},
       reason = {reason}, decided_by = {donor.account_id}, decided_at = now()
     where claim_id = {claim_id} and line_number = {number}
     """)

@@ -22,6 +22,7 @@ test "disallowing a line reverses its overhead, and frees its money" {
 
     line = team.north.disallow(made, 2)
     expect line.text_at("status") == "disallowed" and line.json_at("overhead_reversed") == "2.333"
+    expect line.json_at("cost") == "33.333" and line.json_at("cost_disallowed") == "33.333"
     expect team.finance.get("/claims/{made}/lines").json_at("items.1") == line.body
 
     totals = team.finance.get("/claims/{made}")

@@ -77,7 +77,7 @@ fn list_expenses(caller: May<ReadBooks>, filter: Filter, paging: Paging) -> Page
       :unfunded => "unfunded > 0"
       :rejected => """
         proposed + unfunded > 0
-          and id in (select share.expense_id from {books.shares()} where share.status = 'disallowed')
+          and id in (select share.expense_id from {books.shares()} where share.cost_disallowed > 0)
         """
     })
   }
@@ -133,7 +133,7 @@ fn void_expense(caller: May<VoidExpenses>, edit tx: Tx, id: Int) -> ExpenseView 
   books = caller.books()
   expense = find(edit tx, books, id)
   has_disallowed_line =
-    shares.of_expense(edit tx, books, expense).any(share => share.status == :disallowed)
+    shares.of_expense(edit tx, books, expense).any(share => share.cost_disallowed > 0)
   access.check_may_void(caller, expense.entered_by, has_disallowed_line)
 
   if expense.voided_by is not none { fail error.conflict("It's already void.", "already_void") }

@@ -1,5 +1,6 @@
 // A share is the part of an expense that's charged to one budget line. It starts as a proposal, and
 // holds its money in that line from then on, unless it's withdrawn or disallowed.
+import format
 import json { Json }
 import sql { Row }
 import server/db { Tx }
@@ -16,15 +17,22 @@ pub type Status = proposed | submitted | accepted | disallowed
 pub Status is Json
 pub Status is Row
 
+// Why a share was last disallowed. This is a record of its own so that a missing reason is null,
+// while a proposal's `claim_id` is left out.
+pub data ShownReason is Row { reason: Text? }
+pub ShownReason is Json { writes_null = true }
+
 pub data Share is Json, Row {
   id: Id<Shares>,
   grant_id: Int,
   budget_line_id: Int,
   amount: Price,
+  cost_disallowed: Amount,
+  cost_withdrawn: Amount,
   status: Status,
   claim_id: Int?,
   line_number: Int?,
-  reason: Text?,  // Why it was disallowed.
+  reason: format.Flat<ShownReason>,
 }
 
 pub fn of_expense(edit tx: Tx, books: Books, expense: Expense) -> List<Share> {
@@ -45,7 +53,7 @@ pub fn sources(books: Books, expense: Expense) -> sql.Rows<Source> {
       line.grant_id in (
         select share.grant_id
         from {same_cost} join {books.shares()} on share.expense_id = expense.id
-        where share.status = 'disallowed') as has_disallowed
+        where share.cost_disallowed > 0) as has_disallowed
     from {balances.of_budget_lines(books)} line
     join {books.grants()} on donor_grant.id = line.grant_id
     """

@@ -48,3 +48,12 @@ test "expenses that are entered at once share a budget line without overspending
       == "; 20.000 proposed on 1; 40.000 proposed on 1; 40.000 proposed on 1"
   })
 }
+
+test "a proposal shows no claim, nothing credited and a null reason" {
+  with_office(team => {
+    _ = team.add_grant(Terms { name: "Year" })
+    expect team.enter(Receipt { amount: 30 }).json_at("shares.0")
+      == `{"id":1,"grant_id":1,"budget_line_id":1,"amount":30.000,"cost_disallowed":0.000,`
+        + `"cost_withdrawn":0.000,"status":"proposed","reason":null}`
+  })
+}

@@ -8,6 +8,8 @@ pub data Standing is Json, Row {
   status: Status,
   cost: Price,
   overhead: Amount,
+  cost_disallowed: Amount,
+  cost_withdrawn: Amount,
   overhead_reversed: Amount,
 }
 
@@ -41,7 +43,7 @@ pub fn Standing.after(self, decision: Decision) -> Standing {
   match (@status, decision) {
     (:submitted, :accept) => Standing { ..self, status: :accepted }
     (:submitted | :accepted, :disallow) => {
-      Standing { ..self, status: :disallowed, overhead_reversed: @overhead }
+      Standing { ..self, status: :disallowed, cost_disallowed: @cost, overhead_reversed: @overhead }
     }
     else => fail AlreadyDecided {}
   }
@@ -52,6 +54,7 @@ pub data Totals is Json, Row {
   cost: Jod,
   overhead: Jod,
   cost_disallowed: Jod,
+  cost_withdrawn: Jod,
   overhead_reversed: Jod,
 }
 
@@ -64,7 +67,9 @@ spec fn adds_up(totals: Totals, lines: [Standing]) -> Bool {
 }
 
 // This is the `due` in each reply that shows a claim.
-pub fn Totals.due(self) -> Jod { @cost + @overhead - @cost_disallowed - @overhead_reversed }
+pub fn Totals.due(self) -> Jod {
+  @cost + @overhead - @cost_disallowed - @cost_withdrawn - @overhead_reversed
+}
 
 pub proof fn only_live_lines_are_due(totals: Totals, lines: [Standing]) {
   require adds_up(totals, lines)
