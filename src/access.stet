@@ -189,6 +189,9 @@ pub Claims is row_ids.Table {
   fn column() -> row_ids.Column { Claims.whole().ids_in("id") }
 }
 
+pub type Credits {}
+Credits is tables.Shared { name = "credit" }
+
 // ## Who reaches which rows
 
 pub fn accounts(_: May<ManageAccounts>) -> Table<Accounts> { Accounts.rows() }
@@ -250,6 +253,10 @@ pub fn DonorsView.claims(self) -> sql.Rows<Claims> {
 pub fn DonorsView.lines(self) -> Table<Shares> {
   Shares.rows()
     .where("claim_id is not null and grant_id in (select donor_grant.id from {@grants()})")
+}
+
+pub fn DonorsView.credits(self) -> Table<Credits> {
+  Credits.rows().where("claim_id in (select claim.id from {@claims()})")
 }
 
 pub fn DonorsView.expenses(self) -> sql.Rows<Expenses> {

@@ -31,6 +31,7 @@ const routes: List<(Text, Text, Text)> = [
   ("GET", "/claims", "finance director donor"),
   ("GET", "/claims/99", "finance director donor"),
   ("GET", "/claims/99/lines", "finance director donor"),
+  ("GET", "/claims/99/credits", "finance director donor"),
   ("POST", "/claims/99/lines/1/accept", "donor"),
   ("POST", "/claims/99/lines/1/disallow", "donor"),
   ("GET", "/reports/unclaimed", "finance director"),
@@ -96,16 +97,16 @@ fn set_up_donor(name: Str) -> Customer {
   line = team.finance.get("/grants/{grant}").int_at("budget_lines.0.id")
   _ = team.finance.patch("/grants/{grant}", `{"budget":{"water":5000}}`)
 
-  for _ in 0..3 { _ = team.enter(receipt) }
+  for _ in 0..4 { _ = team.enter(receipt) }
   made = team.submit(grant).int_at("id")
-  _ = (team.north.accept(made, 1), team.north.disallow(made, 2))
+  _ = (team.north.accept(made, 1), team.north.disallow(made, 2), team.north.disallow(made, 4))
 
   expenses = List.filled_by(5, _ => team.enter(receipt).int_at("id"))
   _ = team.submit(grant, json.object().put("expense_ids", expenses[..2]).finish())
   _ = (team.propose_again(expenses[2]), team.divide(expenses[3], [(line, 1)]))
   _ = team.program.post("/expenses/{expenses[4]}/void", "")
 
-  for path in ["/claims", "/claims/{made}/lines"] {
+  for path in ["/claims", "/claims/{made}/lines", "/claims/{made}/credits"] {
     next = team.north.client.get("{path}?limit=1").text_at("next")
     _ = team.north.client.get("{path}?after={next}")
   }

@@ -474,5 +474,80 @@ pub Migrations is db.Schema {
         """,
     ),
     db_rules.drop("rejected_voucher_goes_elsewhere"),
+    // Until now a line was disallowed whole, and its own row said why, by whom and when.
+    db.step(
+      "create_credit",
+      """
+        create table credit (
+          claim_id bigint not null,
+          number bigint not null check (number > 0),
+          line bigint not null,
+          kind text not null check (kind in ('disallowed', 'withdrawn')),
+          cost numeric(13, 3) not null check (cost > 0),
+          overhead numeric(13, 3) not null check (overhead >= 0),
+          reason text not null,
+          made_by bigint not null references account,
+          made_at timestamptz not null,
+          primary key (claim_id, number),
+          foreign key (claim_id, line) references share (claim_id, line_number));
+        create index credit_by_line on credit (claim_id, line);
+        insert into credit
+        select claim_id, row_number() over (partition by claim_id order by decided_at, line_number),
+          line_number, 'disallowed', amount, overhead, reason, decided_by, decided_at
+        from share where status = 'disallowed'
+        """,
+    ),
+    db_rules.on_update("credit_is_never_changed", "credit", "false"),
+    db_rules.on_delete("credit_is_never_deleted", "credit", "false"),
+    db_rules.on_insert(
+      "credit_follows_the_last_one",
+      "credit",
+      """
+        new.number = 1 or exists (
+          select 1 from credit
+          where claim_id = new.claim_id and number = new.number - 1 and made_at <= new.made_at)
+        """,
+    ),
+    db_rules.on_insert(
+      "credit_has_the_right_author",
+      "credit",
+      """
+        exists (
+          select 1 from account, claim, donor_grant
+          where account.id = new.made_by and claim.id = new.claim_id
+            and donor_grant.id = claim.grant_id
+            and case new.kind
+              when 'withdrawn' then account.role = 'finance'
+              else account.donor_id = donor_grant.donor_id
+            end)
+        """,
+    ),
+    // These two keep a line's totals equal to its credits', whichever is written. An `always` would
+    // make a large claim much slower.
+    db_rules.on_update(
+      "line_adds_up_its_credits",
+      "share",
+      """
+        (new.cost_disallowed, new.cost_withdrawn, new.overhead_reversed, new.reason)
+          is not distinct from
+          (old.cost_disallowed, old.cost_withdrawn, old.overhead_reversed, old.reason)
+        or (
+          select new.cost_disallowed = coalesce(sum(cost) filter (where kind = 'disallowed'), 0)
+            and new.cost_withdrawn = coalesce(sum(cost) filter (where kind = 'withdrawn'), 0)
+            and new.overhead_reversed = sum(overhead)
+            and new.reason is not distinct from
+              (array_agg(reason order by number desc) filter (where kind = 'disallowed'))[1]
+          from credit where claim_id = new.claim_id and line = new.line_number)
+        """,
+    ),
+    db_rules.on_insert(
+      "credit_is_taken_off_its_line",
+      "credit",
+      """
+        (select sum(cost) from credit where claim_id = new.claim_id and line = new.line) = (
+          select cost_disallowed + cost_withdrawn from share
+          where claim_id = new.claim_id and line_number = new.line)
+        """,
+    ),
   ]
 }

@@ -234,6 +234,47 @@ test "a stored claim of over 20,000 lines can still be read and decided" {
 
 fn changing_the_line(columns: Sql) -> Sql { "update share set {columns} where line_number = 1" }
 
+// Disallows the whole line and adds a credit, as another program might. Account 5 is North's.
+fn disallowing(
+  number: Sql = "1",
+  credit: Sql = "60, 4.2, 'No receipt'",
+  made_by: Sql = "5",
+) -> Sql {
+  """
+    with changed as (
+      update share
+      set status = 'disallowed', cost_disallowed = 60, overhead_reversed = 4.2, reason = 'No receipt'
+      where line_number = 1)
+    insert into credit select id, {number}, 1, 'disallowed', {credit}, {made_by}, now() from claim
+    """
+}
+
+test "the database keeps a line's totals equal to its credits, and never alters one" {
+  with_a_line((team, made) => {
+    expect team.north.accept(made, 1).status() == 200
+    wrong: List<Sql> = ["60, 4.199, 'No receipt'", "60, 4.2, 'VAT'"]
+    for credit in wrong {
+      expect_broken("line_adds_up_its_credits", disallowing(credit: credit))
+    }
+
+    expect_broken(
+      "line_adds_up_its_credits",
+      changing_the_line(
+        "status = 'disallowed', cost_disallowed = 60, overhead_reversed = 4.2, reason = 'VAT'"
+      ),
+    )
+    expect_broken(
+      "credit_is_taken_off_its_line",
+      "insert into credit select id, 1, 1, 'disallowed', 60, 4.2, 'VAT', 5, now() from claim",
+    )
+    expect_broken("credit_follows_the_last_one", disallowing(number: "2"))
+
+    expect_allowed(disallowing())
+    expect_broken("credit_is_never_changed", "update credit set reason = 'A small matter'")
+    expect_broken("credit_is_never_deleted", "delete from credit")
+  })
+}
+
 test "the database refuses to take back or to alter a decision" {
   with_a_line((team, made) => {
     expect team.north.accept(made, 1).status() == 200
@@ -264,7 +305,9 @@ test "the database takes a decision only in the name of the grant's own donor" {
     disallowed: Sql =
       "status = 'disallowed', cost_disallowed = amount, overhead_reversed = overhead"
     expect_broken("line_records_its_decision", changing_the_line(disallowed))
-    expect_allowed(changing_the_line("{disallowed}, reason = 'No receipt'"))
+    expect_broken("credit_has_the_right_author", disallowing(made_by: "3"))
+    expect_broken("credit_has_the_right_author", disallowing(made_by: "6"))
+    expect_allowed(disallowing())
   })
 }
 
@@ -274,7 +317,7 @@ test "the database refuses to delete a claim, or to take a line off it" {
     expect_broken("claim_is_never_deleted", "with lines as (delete from share) delete from claim")
 
     // server/db_rules refuses to truncate a table that a rule reads, with this code.
-    expect send("truncate claim, share") fails e and "{e.code}" == "55000"
+    expect send("truncate claim, share, credit") fails e and "{e.code}" == "55000"
     expect_broken(
       "line_is_never_rewritten",
       changing_the_line(

@@ -7,6 +7,7 @@ import server/http
 import server/verbs { Verbs }
 import ./access { Bearer, DecideClaims, May }
 import ./claims { Line }
+import ./credits { Credit }
 import ./expenses
 import ./fields { Remark }
 import ./shares
@@ -82,5 +83,17 @@ fn decide(
       reason = {reason}, decided_by = {donor.account_id}, decided_at = now()
     where claim_id = {claim_id} and line_number = {number}
     """)
+  if reason is some(why) {
+    credit = Credit {
+      line: number,
+      kind: :disallowed,
+      cost: decided.cost,
+      overhead: decided.overhead,
+      reason: why,
+    }
+
+    credits.add(edit tx, view, claim_id, credit, donor.account_id)
+  }
+
   Line { ..line, standing: format.Flat(decided), reason }
 }

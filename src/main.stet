@@ -17,6 +17,7 @@ import ./amendments
 import ./proposals
 import ./decisions
 import ./claims
+import ./credits
 import ./expenses
 import ./grants
 import ./donors
@@ -33,6 +34,7 @@ fn add_routes(edit router: http.Router<Bearer>) {
   grants.add_routes(edit router)
   expenses.add_routes(edit router)
   claims.add_routes(edit router)
+  credits.add_routes(edit router)
   decisions.add_routes(edit router)
   proposals.add_routes(edit router)
   amendments.add_routes(edit router)

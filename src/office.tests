@@ -130,6 +130,16 @@ pub fn Donor.disallow(self, claim_id: Int, line: Int) -> Reply {
   @client.post("/claims/{claim_id}/lines/{line}/disallow", `{"reason":"No receipt"}`)
 }
 
+// A page of credits, each like "1: 100.000 + 7.000 disallowed on 2", where 2 is its line.
+pub fn credits_in(page: Reply) -> List<Text> {
+  List.filled_by(page.int_at("items.size"), i => {
+    at = "items.{i}"
+    amounts = "{page.json_at("{at}.cost")} + {page.json_at("{at}.overhead")}"
+    (kind, line) = (page.text_at("{at}.kind"), page.int_at("{at}.line"))
+    "{page.int_at("{at}.number")}: {amounts} {kind} on {line}"
+  })
+}
+
 // The ids of the expenses that a query lists.
 pub fn Office.listed(self, query: Str) -> List<Int> {
   page = @finance.get("/expenses?{query}")
