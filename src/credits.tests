@@ -2,6 +2,7 @@ import time
 import server/scenarios { Reply, move_clock }
 import ./office {
   Office, Terms, add_person, credits_in, new_donor, shares_in, with_office, with_upgraded_server,
+  Receipt, camps, winter, trucking, water, with_winter_and_camps,
 }
 
 with scenarios
@@ -36,6 +37,92 @@ test "each claim numbers its own credits, oldest first, whatever the clock says"
 
     expect new_donor("South").client.get("/claims/{first}/credits").status() == 404
     expect team.program.get("/claims/{first}/credits").status() == 403
+  })
+}
+
+// Winter's 600 of an expense of 1,000 is line 1 of the claim, and 400 is proposed to Camps.
+fn with_a_line(scene: fn(Office, Int)) {
+  with_winter_and_camps(team => {
+    _ = team.enter(trucking("PV-17"))
+    made = team.make_claim(winter)
+    expect team.due(made) == "642.000"
+    scene(team, made)
+  })
+}
+
+// The named fields of a reply, as JSON with spaces between.
+fn shown(reply: Reply, paths: Str) -> Text {
+  paths.words().map(path => reply.json_at(path)).join(" ")
+}
+
+fn is_conflict(reply: Reply, code: Str) -> Bool {
+  reply.status() == 409 and reply.text_at("code") == code
+}
+
+test "a donor disallows a line a part at a time, and can accept the rest in between" {
+  with_a_line((team, made) => {
+    line = team.north.disallow(made, 1, 100, "VAT")
+    expect shown(line, "status cost cost_disallowed overhead_reversed reason")
+      == `"submitted" 600.000 100.000 7.000 "VAT"`
+    expect shown(team.finance.get("/claims/{made}"), "due undecided_lines") == "535.000 1"
+    for expense in [team.finance.get("/expenses/1"), team.propose_again(1)] {
+      expect shown(expense, "claimed proposed shares.0.cost_disallowed")
+        == "500.000 500.000 100.000"
+      expect shares_in(expense) == "600.000 submitted on {winter}, 500.000 proposed on {camps}"
+    }
+
+    expect team.listed("only=rejected") == [1]
+    expect is_conflict(team.divide(1, [(winter, 1)]), "already_disallowed")
+    grant = "/grants/{winter}"
+    expect shown(team.finance.get(grant), "budget_lines.0.claimed budget_lines.0.unspent")
+      == "500.000 100.000"
+    expect shown(team.north.accept(made, 1), "status reason") == `"accepted" "VAT"`
+    expect team.due(made) == "535.000"
+    expect is_conflict(team.finance.patch(grant, `{"budget":{"water":499.999}}`), "over_budget")
+    expect team.finance.patch(grant, `{"budget":{"water":500}}`).status() == 200
+
+    expect team.finance.patch(grant, `{"overhead_percent":20}`).status() == 200
+    expect is_conflict(team.north.disallow(made, 1, 500.001), "over_line")
+    expect shown(team.north.disallow(made, 1, 50, "Fuel"), "status reason") == `"accepted" "Fuel"`
+    expect team.due(made) == "481.500"
+    expect team.north.disallow(made, 1).text_at("status") == "disallowed"
+    expect team.due(made) == "0.000"
+    expect team.shares(1) == "600.000 disallowed on {winter}, 1000.000 proposed on {camps}"
+    expect credits_in(team.finance.get("/claims/{made}/credits")) == [
+      "1: 100.000 + 7.000 disallowed on 1",
+      "2: 50.000 + 3.500 disallowed on 1",
+      "3: 450.000 + 31.500 disallowed on 1",
+    ]
+
+    expect is_conflict(team.north.accept(made, 1), "already_decided")
+    expect is_conflict(team.north.disallow(made, 1, 1), "already_decided")
+  })
+}
+
+test "what a line keeps of its overhead is rounded down, and its credits reverse the rest" {
+  with_winter_and_camps(team => {
+    _ = team.enter(Receipt { ..trucking("PV-17"), amount: 33.333 })
+    made = team.make_claim(winter)
+    for _ in 0..3 {
+      expect team.north.disallow(made, 1, 11.111).json_at("overhead") == "2.333"
+    }
+
+    expect credits_in(team.finance.get("/claims/{made}/credits")) == [
+      "1: 11.111 + 0.778 disallowed on 1",
+      "2: 11.111 + 0.778 disallowed on 1",
+      "3: 11.111 + 0.777 disallowed on 1",
+    ]
+  })
+}
+
+test "one fils can be taken off the largest line" {
+  with_office(team => {
+    grant =
+      team.add_grant(Terms { name: "Vast", overhead_percent: 100, budget: water(1_000_000_000) })
+    _ = team.spend(1_000_000_000)
+    made = team.make_claim(grant)
+    expect team.north.disallow(made, 1, 0.001).json_at("overhead_reversed") == "0.001"
+    expect team.due(made) == "1999999999.998"
   })
 }
 

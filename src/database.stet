@@ -549,5 +549,32 @@ pub Migrations is db.Schema {
           where claim_id = new.claim_id and line_number = new.line)
         """,
     ),
+    // A credit records its own author and time, so from here on a line's are those of its
+    // acceptance.
+    db.step(
+      "check_decision_of_credited_line",
+      """
+        alter table share
+          drop constraint line_records_its_decision,
+          add constraint line_records_its_decision check (
+            (reason is not null) = (cost_disallowed > 0)
+              and (decided_by is null) = (decided_at is null)
+              and (status in ('disallowed', 'withdrawn')
+                or (decided_by is not null) = (status = 'accepted')))
+        """,
+    ),
+    // `line_adds_up_its_credits` now says when a line's reason may change.
+    db_rules.on_update(
+      "line_keeps_its_decision",
+      "share",
+      """
+        (old.status, new.status) in (('proposed', 'submitted'), ('submitted', 'accepted'))
+        or ((new.decided_by, new.decided_at) is not distinct from (old.decided_by, old.decided_at)
+          and (new.status = old.status
+            or (old.status in ('submitted', 'accepted')
+              and new.status in ('disallowed', 'withdrawn'))))
+        """,
+    ),
+    db_rules.drop("line_only_moves_forward"),
   ]
 }

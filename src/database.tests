@@ -77,7 +77,11 @@ test "the database refuses to keep a disallowed line's overhead, or to revive th
     expect team.north.disallow(made, 1).status() == 200
     expect_broken(
       "disallowed_line_is_final",
-      "update share set status = 'accepted', cost_disallowed = 0, overhead_reversed = 0, reason = null",
+      """
+        update share
+        set status = 'accepted', cost_disallowed = 0, overhead_reversed = 0, reason = null,
+          decided_by = 5, decided_at = now()
+        """,
     )
   })
 }
@@ -275,20 +279,54 @@ test "the database keeps a line's totals equal to its credits, and never alters 
   })
 }
 
+test "the database holds the rest of a partly disallowed line to its rules" {
+  with_a_share(team => {
+    expect team.north.disallow(team.make_claim(1), 1, 20).status() == 200
+    expect_broken("live_cost_fits_its_expense", "update expense set amount = 39.999")
+    expect_broken("live_cost_fits_its_budget_line", "update budget_line set budget = 39.999")
+    expect_broken("live_cost_is_eligible", "update donor_grant set ends_on = '2027-02-14'")
+    expect_broken("void_expense_has_no_live_cost", "update expense set voided_by = 1")
+    expect_broken(
+      "disallowed_cost_goes_elsewhere",
+      """
+        insert into share (expense_id, grant_id, budget_line_id, amount, status)
+        values (1, 1, 1, 1, 'proposed')
+        """,
+    )
+
+    expect_broken("crediting_reverses_overhead", changing_the_line("overhead_reversed = 1.399"))
+    expect_broken(
+      "credits_fit_their_line",
+      changing_the_line("cost_withdrawn = 40.001, overhead_reversed = 4.2"),
+    )
+    expect_broken(
+      "line_adds_up_its_credits",
+      changing_the_line("cost_disallowed = 10, overhead_reversed = 0.7"),
+    )
+    expect_broken(
+      "credit_follows_the_last_one",
+      """
+        with changed as (update share set cost_withdrawn = 10, overhead_reversed = 2.1)
+        insert into credit select id, 2, 1, 'withdrawn', 10, 0.7, 'Twice', 3, '2027-01-01' from claim
+        """,
+    )
+  })
+}
+
 test "the database refuses to take back or to alter a decision" {
   with_a_line((team, made) => {
     expect team.north.accept(made, 1).status() == 200
     expect_broken(
-      "line_only_moves_forward",
+      "line_keeps_its_decision",
       changing_the_line("status = 'submitted', decided_by = null, decided_at = null"),
     )
-    expect_broken("line_only_moves_forward", changing_the_line("decided_at = '2027-01-01'"))
+    expect_broken("line_keeps_its_decision", changing_the_line("decided_at = '2027-01-01'"))
 
     expect team.north.disallow(made, 1).status() == 200
-    expect_broken("line_only_moves_forward", changing_the_line("reason = 'A small matter'"))
+    expect_broken("line_adds_up_its_credits", changing_the_line("reason = 'A small matter'"))
 
     _ = office.account_of_donor(team.north.id, "Account 6")
-    expect_broken("line_only_moves_forward", changing_the_line("decided_by = 6"))
+    expect_broken("line_keeps_its_decision", changing_the_line("decided_by = 6"))
   })
 }
 

@@ -5,13 +5,14 @@ import json { Json }
 import server/db { Tx }
 import server/http
 import server/verbs { Verbs }
-import ./access { Bearer, DecideClaims, May }
+import ./access { Bearer, DecideClaims, DonorsView, Job, May }
 import ./claims { Line }
-import ./credits { Credit }
+import ./credits { Credit, Kind }
 import ./expenses
 import ./fields { Remark }
+import ./money { Price }
 import ./shares
-import ./standing { Decision }
+import ./standing { Reduction, Refusal }
 
 pub fn add_routes(edit router: http.Router<Bearer>) {
   router.change("POST /claims/:id/lines/:number/accept", accept)
@@ -19,12 +20,20 @@ pub fn add_routes(edit router: http.Router<Bearer>) {
 }
 
 fn accept(donor: May<DecideClaims>, edit tx: Tx, id: Int, number: Int) -> Line {
-  claim before decide(_, _, _, _, decision, _) { decision == :accept }
-
-  decide(edit tx, donor, id, number, :accept, none)
+  view = donor.donors_view()
+  line = find_line(edit tx, view, id, number)
+  accepted = line.standing.value.accepted() catch refusal { fail explain(refusal) }
+  tx.must_change("""
+    update {view.lines()}
+    set status = {accepted.status}, decided_by = {donor.account_id}, decided_at = now()
+    where claim_id = {id} and line_number = {number}
+    """)
+  Line { ..line, standing: format.Flat(accepted) }
 }
 
-data Objection is Json { reason: Remark }
+// With no amount, it's about all of the line's live cost.
+data Objection { reason: Remark, amount: Price? = none }
+Objection is Json { null_is_none = false }
 
 fn disallow(donor: May<DecideClaims>, edit tx: Tx, id: Int, number: Int, why: Objection) -> Line {
   // No cost is disallowed without being offered again, and the offer makes no difference to the
@@ -34,66 +43,74 @@ fn disallow(donor: May<DecideClaims>, edit tx: Tx, id: Int, number: Int, why: Ob
   }
 
   claim if succeeds {
-    any decide(_, _, _, _, _, _) returned decided { identical(result, decided) }
+    any credit(_, _, _, _, _, _) returned done { identical(result, done.line) }
   }
 
-  // What's offered is the line that was disallowed, as a part of that line's own expense.
-  claim before decide(_, _, claim_id, line, decision, _) {
-    claim_id == id and line == number and decision == :disallow
+  // What's offered is the amount that was disallowed, as a part of that line's own expense.
+  claim before credit(_, _, claim_id, line, kind, asked) {
+    claim_id == id and line == number and kind == :disallowed and asked == why
   }
 
-  claim before shares.offer_elsewhere(_, _, offered, _, _) {
-    any decide(_, _, _, _, _, _) returned decided {
+  claim before shares.offer_elsewhere(_, _, offered, _, _, amount) {
+    any credit(_, _, _, _, _, _) returned done {
       any expenses.find(_, _, wanted) returned found {
-        wanted == decided.expense_id.value and identical(offered, found)
+        amount == done.cost and wanted == done.line.expense_id.value and identical(offered, found)
       }
     }
   }
 
-  line = decide(edit tx, donor, id, number, :disallow, why.reason)
+  Credited { line, cost } = credit(edit tx, donor, id, number, :disallowed, why)
 
   // This is the office's business, so none of it goes in the donor's reply.
   books = access.books_for_offer(donor)
   expense = expenses.find(edit tx, books, line.expense_id.value)
-  shares.offer_elsewhere(edit tx, books, expense, id, number)
+  shares.offer_elsewhere(edit tx, books, expense, id, number, cost)
   line
 }
 
-// Another donor's line gets 404, as if it didn't exist.
-fn decide(
+// A line as it now is, and the cost that was just taken off it.
+data Credited { line: Line, cost: Price }
+
+fn credit<J: Job>(
   edit tx: Tx,
-  donor: May<DecideClaims>,
+  caller: May<J>,
   claim_id: Int,
   number: Int,
-  decision: Decision,
-  reason: Text?,
-) -> Line {
-  view = donor.donors_view()
-  line = error.found(
-    tx.one<Line>("select * from {claims.lines_of(view, claim_id)} line where number = {number}")
-  )
-  decided = line.standing.value.after(decision) catch _ {
-    fail error.conflict("That line has already been decided.", "already_decided")
+  kind: Kind,
+  why: Objection,
+) -> Credited {
+  view = caller.donors_view()
+  line = find_line(edit tx, view, claim_id, number)
+  Reduction { cost, overhead, after } = line.standing.value.credited(
+    kind, why.amount,
+  ) catch refusal {
+    fail explain(refusal)
   }
 
+  reason: Text? = if kind == :disallowed { why.reason } else { line.reason }
   tx.must_change("""
     update {view.lines()}
-    set status = {decided.status}, cost_disallowed = {decided.cost_disallowed},
-      overhead_reversed = {decided.overhead_reversed},
-      reason = {reason}, decided_by = {donor.account_id}, decided_at = now()
+    set status = {after.status}, cost_disallowed = {after.cost_disallowed},
+      cost_withdrawn = {after.cost_withdrawn}, overhead_reversed = {after.overhead_reversed},
+      reason = {reason}
     where claim_id = {claim_id} and line_number = {number}
     """)
-  if reason is some(why) {
-    credit = Credit {
-      line: number,
-      kind: :disallowed,
-      cost: decided.cost,
-      overhead: decided.overhead,
-      reason: why,
-    }
 
-    credits.add(edit tx, view, claim_id, credit, donor.account_id)
+  made = Credit { line: number, kind, cost, overhead, reason: why.reason }
+  credits.add(edit tx, view, claim_id, made, caller.account_id)
+  Credited { line: Line { ..line, standing: format.Flat(after), reason }, cost }
+}
+
+// Another donor's line gets 404, as if it didn't exist.
+fn find_line(edit tx: Tx, view: DonorsView, claim_id: Int, number: Int) -> Line {
+  error.found(
+    tx.one<Line>("select * from {claims.lines_of(view, claim_id)} line where number = {number}")
+  )
+}
+
+fn explain(refusal: Refusal) -> error.Error {
+  match refusal {
+    :already_decided => error.conflict("That line has already been decided.", "already_decided")
+    :over_line => error.conflict("That's more than is left of the line's cost.", "over_line")
   }
-
-  Line { ..line, standing: format.Flat(decided), reason }
 }

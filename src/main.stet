@@ -25,8 +25,9 @@ import ./donors
 // Only a disallowance opens the office's books during a donor's request.
 claim never uses access.books_for_offer except [decisions.disallow]
 
-// No other route decides a line, so none can disallow a cost without offering it again.
-claim never uses decisions.decide except [decisions.accept, decisions.disallow]
+// No other route credits a line, so none can disallow a cost without offering it again.
+claim never uses decisions.credit except [decisions.disallow]
+claim never uses credits.add except [decisions.credit]
 
 fn add_routes(edit router: http.Router<Bearer>) {
   accounts.add_routes(edit router)

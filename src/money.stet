@@ -24,6 +24,15 @@ pub proof fn dividing_gains_no_overhead(part: Amount, rest: Amount, whole: Amoun
   claim overhead_on(part, rate) + overhead_on(rest, rate) <= overhead_on(whole, rate)
 }
 
+// How much of the overhead on `cost` a line keeps, once only `live` of that cost is left.
+pub fn overhead_kept(overhead: Amount, live: Amount, cost: Price) -> Amount {
+  require live <= cost
+  claim result.units * cost.units <= overhead.units * live.units < (result.units + 1) * cost.units
+
+  // The product can be too large for an Int.
+  Jod.units(overhead.units.mul_div(live.units, cost.units, :floor) else never)
+}
+
 expect overhead_on(1000, 7) == 70
 expect overhead_on(0.014, 7) == 0
 expect overhead_on(33.333, 12.5) == 4.166

@@ -126,9 +126,20 @@ pub fn Donor.accept(self, claim_id: Int, line: Int) -> Reply {
   @client.post("/claims/{claim_id}/lines/{line}/accept", "")
 }
 
-pub fn Donor.disallow(self, claim_id: Int, line: Int) -> Reply {
-  @client.post("/claims/{claim_id}/lines/{line}/disallow", `{"reason":"No receipt"}`)
+data Objection is Json { reason: Text, amount: Jod? }
+
+pub fn Donor.disallow(
+  self,
+  claim_id: Int,
+  line: Int,
+  amount: Jod? = none,
+  reason: Str = "No receipt",
+) -> Reply {
+  body = json.encode(Objection { reason, amount })
+  @client.post("/claims/{claim_id}/lines/{line}/disallow", body)
 }
+
+pub fn Office.due(self, claim_id: Int) -> Text { @finance.get("/claims/{claim_id}").json_at("due") }
 
 // A page of credits, each like "1: 100.000 + 7.000 disallowed on 2", where 2 is its line.
 pub fn credits_in(page: Reply) -> List<Text> {
@@ -156,4 +167,33 @@ pub fn Office.divide(self, expense_id: Int, parts: [(Int, Jod)]) -> Reply {
 
 pub fn Office.propose_again(self, expense_id: Int) -> Reply {
   @finance.post("/expenses/{expense_id}/proposal", "")
+}
+
+// The grants in README.md. Each has one budget line, with the same id.
+pub const winter = 1
+pub const camps = 2
+
+pub fn with_winter_and_camps(scene: fn(Office)) {
+  with_office(team => {
+    _ = team.add_grant(Terms {
+      name: "Winter",
+      starts_on: "2026-10-01",
+      ends_on: "2027-03-31",
+      budget: water(600),
+    })
+
+    _ = team.add_grant(Terms {
+      name: "Camps",
+      starts_on: "2026-01-01",
+      locations: ["azraq"],
+      overhead_percent: 10,
+      budget: water(5000),
+    })
+
+    scene(team)
+  })
+}
+
+pub fn trucking(voucher: Text?) -> Receipt {
+  Receipt { amount: 1000, spent_on: "2026-12-15", voucher }
 }

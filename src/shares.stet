@@ -1,5 +1,5 @@
 // A share is the part of an expense that's charged to one budget line. It starts as a proposal, and
-// holds its money in that line from then on, unless it's withdrawn or disallowed.
+// holds its money in that line from then on, apart from what's credited.
 import format
 import json { Json }
 import sql { Row }
@@ -13,7 +13,7 @@ import ./eligibility { Source, may_pay }
 import ./expenses { Expense }
 import ./money { Amount, Price }
 
-pub type Status = proposed | submitted | accepted | disallowed
+pub type Status = proposed | submitted | accepted | disallowed | withdrawn
 pub Status is Json
 pub Status is Row
 
@@ -69,20 +69,28 @@ pub fn propose(edit tx: Tx, books: Books, expense: Expense, wanted: Amount) {
   save(edit tx, books, expense, division.propose(expense.cost(), wanted, likely))
 }
 
-// Offers a share that has just been disallowed to the other grants. Any more of the expense that
-// was waiting to be claimed from the same grant goes with it. Its other proposals stay as they are.
-pub fn offer_elsewhere(edit tx: Tx, books: Books, expense: Expense, claim_id: Int, line: Int) {
+// Offers the `amount` of a line that has just been disallowed to the other grants. Any more of the
+// expense that was waiting to be claimed from the same grant goes with it. Its other proposals stay
+// as they are.
+pub fn offer_elsewhere(
+  edit tx: Tx,
+  books: Books,
+  expense: Expense,
+  claim_id: Int,
+  line: Int,
+  amount: Price,
+) {
   rejected = row.required(
     tx.one<Share>(
       "select * from {books.shares()} where claim_id = {claim_id} and line_number = {line}"
     )
   )
-  withdrawn = tx.execute_all<Amount>("""
+  waiting = tx.execute_all<Amount>("""
     delete from {books.shares()}
     where expense_id = {expense.id} and grant_id = {rejected.grant_id} and status = 'proposed'
     returning amount
     """)
-  propose(edit tx, books, expense, rejected.amount + withdrawn.sum())
+  propose(edit tx, books, expense, amount + waiting.sum())
 }
 
 // Returns how much of the expense is then free to propose, which is all that isn't claimed.

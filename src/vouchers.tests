@@ -2,36 +2,12 @@
 import json
 import tasks
 import server/scenarios
-import ./office { Office, Receipt, Terms, add_person, shares_in, water, with_office }
-
-with scenarios
-
-// Each has one budget line, with the same id.
-const winter = 1
-const camps = 2
-
-fn with_winter_and_camps(scene: fn(Office)) {
-  with_office(team => {
-    _ = team.add_grant(Terms {
-      name: "Winter",
-      starts_on: "2026-10-01",
-      ends_on: "2027-03-31",
-      budget: water(600),
-    })
-
-    _ = team.add_grant(Terms {
-      name: "Camps",
-      starts_on: "2026-01-01",
-      locations: ["azraq"],
-      overhead_percent: 10,
-      budget: water(5000),
-    })
-
-    scene(team)
-  })
+import ./office {
+  Office, Receipt, add_person, camps, shares_in, trucking, winter, with_office,
+  with_winter_and_camps,
 }
 
-fn trucking(voucher: Text?) -> Receipt { Receipt { amount: 1000, spent_on: "2026-12-15", voucher } }
+with scenarios
 
 test "the office sees a voucher as it was typed" {
   with_office(team => {
