@@ -196,15 +196,15 @@ Credits is tables.Shared { name = "credit" }
 
 pub fn accounts(_: May<ManageAccounts>) -> Table<Accounts> { Accounts.rows() }
 
-// Program staff may void only what they entered, and only until a donor has disallowed any of it.
-pub fn check_may_void(caller: May<VoidExpenses>, entered_by: Int, has_disallowed_line: Bool) {
+// Program staff may void only what they entered, and only until any of it has been credited.
+pub fn check_may_void(caller: May<VoidExpenses>, entered_by: Int, has_credit: Bool) {
   if caller.role == :finance { return }
   if caller.account_id != entered_by {
     fail error.forbidden("Only finance may void someone else's expense.")
   }
 
-  if has_disallowed_line {
-    fail error.forbidden("Only finance may void an expense that has a disallowed line.")
+  if has_credit {
+    fail error.forbidden("Only finance may void an expense that has a credit.")
   }
 }
 

@@ -34,6 +34,7 @@ const routes: List<(Text, Text, Text)> = [
   ("GET", "/claims/99/credits", "finance director donor"),
   ("POST", "/claims/99/lines/1/accept", "donor"),
   ("POST", "/claims/99/lines/1/disallow", "donor"),
+  ("POST", "/claims/99/lines/1/withdraw", "finance"),
   ("GET", "/reports/unclaimed", "finance director"),
   ("GET", "/reports/lapsing", "finance director"),
 ]
@@ -99,7 +100,8 @@ fn set_up_donor(name: Str) -> Customer {
 
   for _ in 0..4 { _ = team.enter(receipt) }
   made = team.submit(grant).int_at("id")
-  _ = (team.north.accept(made, 1), team.north.disallow(made, 2), team.north.disallow(made, 4))
+  _ = (team.north.accept(made, 1), team.north.disallow(made, 2))
+  _ = (team.north.disallow(made, 3, 10), team.withdraw(made, 3, 10), team.withdraw(made, 4))
 
   expenses = List.filled_by(5, _ => team.enter(receipt).int_at("id"))
   _ = team.submit(grant, json.object().put("expense_ids", expenses[..2]).finish())
@@ -114,7 +116,10 @@ fn set_up_donor(name: Str) -> Customer {
   Customer {
     people: [team.north.client],
     staff: [team.finance, team.program, team.director, admin()],
-    staff_only: ["/accounts/*", "/donors/*", "/grants/*", "/expenses/*", "/reports/*"],
+    staff_only: [
+      "/accounts/*", "/donors/*", "/grants/*", "/expenses/*", "/reports/*",
+      "/claims/:id/lines/:number/withdraw",
+    ],
   }
 }
 

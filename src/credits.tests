@@ -1,3 +1,4 @@
+import tasks
 import time
 import server/scenarios { Reply, move_clock }
 import ./office {
@@ -96,6 +97,116 @@ test "a donor disallows a line a part at a time, and can accept the rest in betw
 
     expect is_conflict(team.north.accept(made, 1), "already_decided")
     expect is_conflict(team.north.disallow(made, 1, 1), "already_decided")
+    expect is_conflict(team.withdraw(made, 1), "already_decided")
+  })
+}
+
+test "finance withdraws a whole line, which isn't a rejection" {
+  with_a_line((team, made) => {
+    line = team.withdraw(made, 1)
+    expect shown(line, "status cost_withdrawn overhead_reversed reason")
+      == `"withdrawn" 600.000 42.000 null`
+    expect shown(team.finance.get("/claims/{made}"), "due undecided_lines cost_withdrawn")
+      == "0.000 0 600.000"
+    listed = team.north.client.get("/claims/{made}/credits")
+    expect credits_in(listed) == ["1: 600.000 + 42.000 withdrawn on 1"]
+    expect listed.text_at("items.0.reason") == "Wrong entry"
+    expect is_conflict(team.north.accept(made, 1), "already_decided")
+    expect is_conflict(team.north.disallow(made, 1), "already_decided")
+
+    expect shown(team.finance.get("/expenses/1"), "proposed unfunded") == "400.000 600.000"
+    expect team.listed("only=rejected") == []
+    expect team.program.post("/expenses/1/void", "").status() == 403
+    expect team.finance.post("/expenses/1/void", "").status() == 200
+    expect shares_in(team.enter(trucking("PV-17")))
+      == "600.000 proposed on {winter}, 400.000 proposed on {camps}"
+  })
+}
+
+test "what's withdrawn from an accepted line can be claimed from the same grant again" {
+  with_a_line((team, made) => {
+    expect team.north.accept(made, 1).status() == 200
+    expect team.withdraw(made, 1, 200).text_at("status") == "accepted"
+    expect team.due(made) == "428.000"
+    expect team.director.get("/reports/unclaimed").json_at("unfunded.0.amount") == "200.000"
+    expect is_conflict(team.finance.post("/expenses/1/void", ""), "claimed")
+    expect shares_in(team.propose_again(1))
+      == "600.000 accepted on {winter}, 200.000 proposed on {winter}, 400.000 proposed on {camps}"
+    expect shown(team.submit(winter), "number due") == "2 214.000"
+  })
+}
+
+test "withdrawing the rest of a line doesn't lift its rejection" {
+  with_a_line((team, made) => {
+    expect team.north.disallow(made, 1, 100, "VAT").status() == 200
+    expect shown(team.withdraw(made, 1), "status cost_disallowed cost_withdrawn reason")
+      == `"disallowed" 100.000 500.000 "VAT"`
+    expect shown(team.finance.get("/expenses/1"), "proposed unfunded") == "500.000 500.000"
+    expect team.finance.post("/expenses/1/void", "").status() == 200
+    expect shares_in(team.enter(trucking("PV-17"))) == "1000.000 proposed on {camps}"
+  })
+}
+
+test "a disallowance takes along what's proposed on its grant, but not what was withdrawn" {
+  with_a_line((team, made) => {
+    _ = (team.withdraw(made, 1, 200), team.propose_again(1), team.withdraw(made, 1, 30))
+    expect team.north.disallow(made, 1, 1).status() == 200
+    expect team.shares(1) == "600.000 submitted on {winter}, 601.000 proposed on {camps}"
+  })
+}
+
+test "a grant's terms have to cover a line only while it has live cost" {
+  with_a_line((team, made) => {
+    elsewhere = `{"locations":["zaatari"]}`
+    expect team.withdraw(made, 1, 599.999).status() == 200
+    expect is_conflict(team.finance.patch("/grants/{winter}", elsewhere), "would_exclude")
+    expect team.withdraw(made, 1).status() == 200
+    expect team.finance.patch("/grants/{winter}", elsewhere).status() == 200
+  })
+}
+
+test "a credit with a bad amount, no reason or the wrong caller isn't made" {
+  with_a_line((team, made) => {
+    line = "/claims/{made}/lines/1"
+    for (caller, path) in [
+      (team.north.client, "{line}/disallow"),
+      (team.finance, "{line}/withdraw"),
+    ] {
+      expect caller.post(path, `{"amount":1}`).status() == 400
+      for amount in ["0", "-1", "0.0001", "null", "1000000000.001"] {
+        expect caller.post(path, `{"reason":"VAT","amount":N}`.replace("N", amount)).status() == 400
+      }
+    }
+
+    for caller in [team.north.client, team.director, team.program] {
+      expect caller.post("{line}/withdraw", `{"reason":"Twice"}`).status() == 403
+    }
+
+    expect is_conflict(team.withdraw(made, 1, 1_000_000_000), "over_line")
+    expect team.withdraw(made, 2).status() == 404
+    expect new_donor("South").client.get("/claims/{made}/credits").status() == 404
+    expect credits_in(team.finance.get("/claims/{made}/credits")) == []
+  })
+}
+
+test "a retry makes one credit, and credits that are sent at once stop at the line's cost" {
+  with_a_line((team, made) => {
+    retrying = Office {
+      ..team,
+      finance: team.finance.with_header("idempotency-key", "a duplicate"),
+    }
+
+    (first, again) = (retrying.withdraw(made, 1, 100), retrying.withdraw(made, 1, 100))
+    expect first.status() == 200 and again.body == first.body
+
+    replies = tasks.map_index(8, i => {
+      if i % 2 == 0 { team.north.disallow(made, 1, 100) } else { team.withdraw(made, 1, 100) }
+    })
+
+    expect replies.map(reply => reply.status()).sorted() == [200, 200, 200, 200, 200, 409, 409, 409]
+    listed = credits_in(team.finance.get("/claims/{made}/credits"))
+    expect listed.size == 6 and team.due(made) == "0.000"
+    for index, credit in listed { expect credit.starts_with("{index + 1}: 100.000 + 7.000") }
   })
 }
 

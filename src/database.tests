@@ -313,6 +313,25 @@ test "the database holds the rest of a partly disallowed line to its rules" {
   })
 }
 
+test "the database takes a withdrawal only in finance's name, and won't revive the line" {
+  with_a_share(team => {
+    made = team.make_claim(1)
+    expect_broken(
+      "credit_has_the_right_author",
+      """
+        with changed as (update share set cost_withdrawn = 10, overhead_reversed = 0.7)
+        insert into credit select id, 1, 1, 'withdrawn', 10, 0.7, 'Twice', 5, now() from claim
+        """,
+    )
+
+    expect team.withdraw(made, 1).status() == 200
+    expect_broken(
+      "line_adds_up_its_credits",
+      changing_the_line("status = 'submitted', cost_withdrawn = 0, overhead_reversed = 0"),
+    )
+  })
+}
+
 test "the database refuses to take back or to alter a decision" {
   with_a_line((team, made) => {
     expect team.north.accept(made, 1).status() == 200

@@ -1,22 +1,24 @@
-// A donor accepts or disallows a claim, line by line.
+// A donor accepts or disallows a claim line by line, and finance withdraws what it shouldn't have
+// claimed.
 import error
 import format
 import json { Json }
 import server/db { Tx }
 import server/http
 import server/verbs { Verbs }
-import ./access { Bearer, DecideClaims, DonorsView, Job, May }
+import ./access { Bearer, DecideClaims, DonorsView, Job, ManageMoney, May }
 import ./claims { Line }
 import ./credits { Credit, Kind }
 import ./expenses
 import ./fields { Remark }
 import ./money { Price }
 import ./shares
-import ./standing { Reduction, Refusal }
+import ./standing { Reduction, Refusal, Standing }
 
 pub fn add_routes(edit router: http.Router<Bearer>) {
   router.change("POST /claims/:id/lines/:number/accept", accept)
   router.change("POST /claims/:id/lines/:number/disallow", disallow)
+  router.change("POST /claims/:id/lines/:number/withdraw", withdraw)
 }
 
 fn accept(donor: May<DecideClaims>, edit tx: Tx, id: Int, number: Int) -> Line {
@@ -68,6 +70,14 @@ fn disallow(donor: May<DecideClaims>, edit tx: Tx, id: Int, number: Int, why: Ob
   line
 }
 
+fn withdraw(finance: May<ManageMoney>, edit tx: Tx, id: Int, number: Int, why: Objection) -> Line {
+  // Finance can't reject a cost in a donor's name, and what it withdraws isn't proposed anywhere.
+  claim before credit(_, _, _, _, kind, _) { kind == :withdrawn }
+  claim never uses shares.save
+
+  credit(edit tx, finance, id, number, :withdrawn, why).line
+}
+
 // A line as it now is, and the cost that was just taken off it.
 data Credited { line: Line, cost: Price }
 
@@ -79,6 +89,21 @@ fn credit<J: Job>(
   kind: Kind,
   why: Objection,
 ) -> Credited {
+  // The credit that's listed is the one that was asked for, and is what was taken off the line.
+  claim before Standing.credited(_, as_kind, amount) { as_kind == kind and amount == why.amount }
+  claim before credits.add(_, _, on_claim, listed, _) {
+    on_claim == claim_id
+      and listed.line == number
+      and listed.kind == kind
+      and any Standing.credited(_, _, _) returned taken {
+        listed.cost == taken.cost and listed.overhead == taken.overhead
+      }
+  }
+
+  claim if succeeds {
+    any credits.add(_, _, _, listed, _) returned _ { listed.cost == result.cost }
+  }
+
   view = caller.donors_view()
   line = find_line(edit tx, view, claim_id, number)
   Reduction { cost, overhead, after } = line.standing.value.credited(

@@ -132,16 +132,16 @@ fn check_voucher_is_free(edit tx: Tx, books: Books, key: Str) {
 fn void_expense(caller: May<VoidExpenses>, edit tx: Tx, id: Int) -> ExpenseView {
   books = caller.books()
   expense = find(edit tx, books, id)
-  has_disallowed_line =
-    shares.of_expense(edit tx, books, expense).any(share => share.cost_disallowed > 0)
-  access.check_may_void(caller, expense.entered_by, has_disallowed_line)
+  has_credit = shares.of_expense(edit tx, books, expense)
+    .any(share => share.cost_disallowed + share.cost_withdrawn > 0)
+  access.check_may_void(caller, expense.entered_by, has_credit)
 
   if expense.voided_by is not none { fail error.conflict("It's already void.", "already_void") }
   if balances.of_expense(edit tx, books, expense).claimed > 0 {
-    fail error.conflict("Some of it is on a claim, and hasn't been disallowed.", "claimed")
+    fail error.conflict("Some of it is on a claim, and hasn't been credited.", "claimed")
   }
 
-  _ = shares.withdraw_proposals(edit tx, books, expense)
+  _ = shares.drop_proposals(edit tx, books, expense)
   tx.must_change("update {books.expenses()} set voided_by = {caller.account_id} where id = {id}")
   view(edit tx, books, expense)
 }

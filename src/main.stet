@@ -26,7 +26,7 @@ import ./donors
 claim never uses access.books_for_offer except [decisions.disallow]
 
 // No other route credits a line, so none can disallow a cost without offering it again.
-claim never uses decisions.credit except [decisions.disallow]
+claim never uses decisions.credit except [decisions.disallow, decisions.withdraw]
 claim never uses credits.add except [decisions.credit]
 
 fn add_routes(edit router: http.Router<Bearer>) {

@@ -139,6 +139,17 @@ pub fn Donor.disallow(
   @client.post("/claims/{claim_id}/lines/{line}/disallow", body)
 }
 
+pub fn Office.withdraw(
+  self,
+  claim_id: Int,
+  line: Int,
+  amount: Jod? = none,
+  reason: Str = "Wrong entry",
+) -> Reply {
+  body = json.encode(Objection { reason, amount })
+  @finance.post("/claims/{claim_id}/lines/{line}/withdraw", body)
+}
+
 pub fn Office.due(self, claim_id: Int) -> Text { @finance.get("/claims/{claim_id}").json_at("due") }
 
 // A page of credits, each like "1: 100.000 + 7.000 disallowed on 2", where 2 is its line.

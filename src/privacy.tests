@@ -29,12 +29,21 @@ fn expect_hidden(
     expect made.json_at("cost") == "100.000"
     id = made.int_at("id")
     expect team.north.accept(id, 2).status() == 200
+    expect team.north.disallow(id, 2, 60.001).status() == 409
+    expect team.north.disallow(id, 2, 10).status() == 200
+    expect team.withdraw(id, 2, 5).status() == 200
+    expect Office { ..team, finance: team.north.client }.withdraw(id, 2).status() == 403
     expect team.north.disallow(id, 2).status() == 200
     expect team.north.accept(id, 2).status() == 409
     expect team.north.client.put("/expenses/2/proposal", `{"shares":[]}`).status() == 403
 
     _ = (team.spend(5), team.submit(1))
-    worlds.also_get(["/claims?limit=1", "/claims?grant_id=2", "/claims/{id}/lines?limit=1"])
+    worlds.also_get([
+      "/claims?limit=1",
+      "/claims?grant_id=2",
+      "/claims/{id}/lines?limit=1",
+      "/claims/{id}/credits?limit=1",
+    ])
   })
 }
 
@@ -46,7 +55,9 @@ test "a donor can't tell that there was more to an expense, which another donor 
     (team, _) => spend(team, 60),
     (team, south) => {
       _ = team.enter(Receipt { amount: 500, voucher: "PV-17" })
-      south.accept(team.make_claim(2), 1)
+      other = team.make_claim(2)
+      _ = team.withdraw(other, 1, 7)
+      south.accept(other, 1)
     },
   )
 }

@@ -20,7 +20,7 @@ pub fn add_routes(edit router: http.Router<Bearer>) {
 fn propose_again(finance: May<ManageMoney>, edit tx: Tx, id: Int) -> ExpenseView {
   books = finance.books()
   expense = expenses.find(edit tx, books, id)
-  unclaimed = shares.withdraw_proposals(edit tx, books, expense)
+  unclaimed = shares.drop_proposals(edit tx, books, expense)
   shares.propose(edit tx, books, expense, unclaimed)
   expenses.view(edit tx, books, expense)
 }
@@ -33,7 +33,7 @@ fn divide_by_hand(finance: May<ManageMoney>, edit tx: Tx, id: Int, chosen: Chose
   expense = expenses.find(edit tx, books, id)
 
   // This comes first, so that the lines have their room back. A refusal rolls it back.
-  unclaimed = shares.withdraw_proposals(edit tx, books, expense)
+  unclaimed = shares.drop_proposals(edit tx, books, expense)
   parts = chosen.shares.map(share => {
     found = tx.one<Source>("""
       select * from {shares.sources(books, expense)} source

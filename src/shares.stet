@@ -94,7 +94,7 @@ pub fn offer_elsewhere(
 }
 
 // Returns how much of the expense is then free to propose, which is all that isn't claimed.
-pub fn withdraw_proposals(edit tx: Tx, books: Books, expense: Expense) -> Amount {
+pub fn drop_proposals(edit tx: Tx, books: Books, expense: Expense) -> Amount {
   tx.execute("delete from {books.shares()} where expense_id = {expense.id} and status = 'proposed'")
   balances.of_expense(edit tx, books, expense).unfunded
 }
