@@ -24,6 +24,8 @@ type Term = first_day(Day) | last_day(Day) | only_in(Place?) | rate(Rate) | budg
 data PickedPart { grant: Pick, category: Category, amount: Fils }
 type PickedParts = List<PickedPart> where it.size <= 3
 
+type Verdict = accept | disallow(amount: Fils?) | withdraw(amount: Fils?)
+
 type Action =
   | add_grant(ModelGrant)
   | amend(grant: Pick, term: Term)
@@ -34,7 +36,8 @@ type Action =
   | void(expense: Pick, is_finance: Bool)
   | submit(grant: Pick, through: Day?, expenses: Picks?)
   | accept(line: Pick)
-  | disallow(line: Pick)
+  | disallow(line: Pick, amount: Fils?)
+  | withdraw(line: Pick, amount: Fils?)
   | decide_as_other_donor(line: Pick, accepts: Bool)
   | next_day
   | crash
@@ -80,9 +83,11 @@ fn Trial.act(edit self, action: Action) -> Text? {
     :submit(pick, through, chosen) => {
       @submit(picked(pick, grants), through, chosen.map(all => all.map(p => picked(p, expenses))))
     }
-    :accept(pick) => @decide(pick, accepts: true, is_own: true)
-    :disallow(pick) => @decide(pick, accepts: false, is_own: true)
-    :decide_as_other_donor(pick, accepts) => @decide(pick, accepts, is_own: false)
+    :accept(pick) => @decide(pick, :accept, is_own: true)
+    :disallow(pick, amount) => @decide(pick, :disallow(amount), is_own: true)
+    :withdraw(pick, amount) => @decide(pick, :withdraw(amount), is_own: true)
+    :decide_as_other_donor(pick, accepts) =>
+      @decide(pick, if accepts { :accept } else { :disallow(none) }, is_own: false)
     :next_day => {
       move_clock(24h)
       @model.today += 1
@@ -162,7 +167,7 @@ fn Trial.enter_again(edit self, pick: Pick, is_finance: Bool, cost: ModelExpense
   expense = vouched[picked(pick, vouched.size)]
   while @model.shares.find_where(s => s.expense == expense and s.stage is :submitted | :accepted)
       is some(at) {
-    _ = @decide_on(at, accepts: false, is_own: true)
+    _ = @decide_on(at, :disallow(none), is_own: true)
   }
 
   if @void(expense, is_finance) == "403" { return "403" }
@@ -204,21 +209,28 @@ fn Trial.submit(edit self, grant: Int, through: Day?, chosen: List<Int>?) -> Tex
   expect_answer(reply, 201, @model.submit(grant, through, chosen))
 }
 
-fn Trial.decide(edit self, pick: Pick, accepts: Bool, is_own: Bool) -> Text? {
+fn Trial.decide(edit self, pick: Pick, verdict: Verdict, is_own: Bool) -> Text? {
   lines = positions(@model.shares.size).filter(i => @model.shares[i].on_claim is not none)
   if lines.is_empty() { return none }
-  @decide_on(lines[picked(pick, lines.size)], accepts, is_own)
+  @decide_on(lines[picked(pick, lines.size)], verdict, is_own)
 }
 
 // `at` is the line's position among the shares.
-fn Trial.decide_on(edit self, at: Int, accepts: Bool, is_own: Bool) -> Text {
+fn Trial.decide_on(edit self, at: Int, verdict: Verdict, is_own: Bool) -> Text {
   share = @model.shares[at]
   id = @claim_ids[share.on_claim else panic("that share is a line")]
   by: Funder = if (@model.grants[share.grant].donor == :north) == is_own { :north } else { :south }
-  if accepts {
-    expect_answer(@donor(by).accept(id, share.line), 200, @model.accept(by, at))
-  } else {
-    expect_answer(@donor(by).disallow(id, share.line), 200, @model.disallow(by, at))
+  reason = "Reason {share.credits.size + 1}"
+  match verdict {
+    :accept => expect_answer(@donor(by).accept(id, share.line), 200, @model.accept(by, at))
+    :disallow(amount) => {
+      reply = @donor(by).disallow(id, share.line, amount.map(fils => Jod.units(fils)), reason)
+      expect_answer(reply, 200, @model.disallow(by, at, amount, reason))
+    }
+    :withdraw(amount) => {
+      reply = @team.withdraw(id, share.line, amount.map(fils => Jod.units(fils)), reason)
+      expect_answer(reply, 200, @model.withdraw(at, amount, reason))
+    }
   }
 }
 
@@ -306,7 +318,8 @@ fn likely_part(edit rng: Rng) -> PickedPart {
 // Mostly the day's work, on recent grants and expenses, so that the books grow.
 fn likely_action(edit rng: Rng) -> Action {
   pick = rng.below(5)
-  match rng.below(26) {
+  part: Fils? = if rng.chance(0.7) { 1 + rng.below(40) } else { none }
+  match rng.below(29) {
     0 => :add_grant(likely_grant(edit rng))
     1..=3 => :amend(pick, likely_term(edit rng))
     4..=7 => :spend(likely_expense(edit rng))
@@ -318,8 +331,9 @@ fn likely_action(edit rng: Rng) -> Action {
       :submit(pick, through, if rng.chance(0.3) { [rng.below(3)] } else { none })
     }
     20 => :accept(pick)
-    21..=22 => :disallow(pick)
-    23..=24 => :enter_again(pick, rng.chance(0.5), likely_expense(edit rng))
+    21..=23 => :disallow(pick, part)
+    24..=25 => :withdraw(pick, part)
+    26..=27 => :enter_again(pick, rng.chance(0.5), likely_expense(edit rng))
     else => :decide_as_other_donor(pick, rng.chance(0.5))
   }
 }
@@ -334,7 +348,7 @@ test "the server agrees with the model through a long run that meets every answe
     for _ in 0..4 { _ = trial.act(:add_grant(likely_grant(edit rng))) }
     _ = trial.act(:spend(likely_expense(edit rng)))
 
-    for step in 1..=600 {
+    for step in 1..=700 {
       if trial.act(likely_action(edit rng)) is some(answer) { answers.add(answer) }
       if step % 50 == 0 { trial.expect_same_books() }
       if step % 200 == 0 { _ = trial.act(:next_day) }
@@ -357,6 +371,7 @@ test "the server agrees with the model through a long run that meets every answe
       "409 outside_dates",
       "409 over_budget",
       "409 over_cost",
+      "409 over_line",
       "409 voucher_taken",
       "409 would_exclude",
     ]

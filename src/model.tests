@@ -30,7 +30,9 @@ pub data ModelExpense {
 
 pub data ModelPart { grant: Int, category: Category, amount: Int }
 pub data ModelClaim { grant: Int, rate: Rate }
-pub type Stage = proposed | submitted | accepted | disallowed
+pub type Stage = proposed | submitted | accepted | disallowed | withdrawn
+
+pub data ModelCredit { number: Int, is_disallowance: Bool, cost: Int, reason: Text }
 
 pub data ModelShare {
   expense: Int,
@@ -39,7 +41,16 @@ pub data ModelShare {
   stage: Stage = :proposed,
   on_claim: Int? = none,
   line: Int = 0,
+  credits: List<ModelCredit> = [],
 }
+
+pub fn ModelShare.live_cost(self) -> Int { @amount - @credits.sum(credit => credit.cost) }
+
+pub fn ModelShare.disallowances(self) -> List<ModelCredit> {
+  @credits.filter(credit => credit.is_disallowance)
+}
+
+pub fn ModelShare.is_rejected(self) -> Bool { @credits.any(credit => credit.is_disallowance) }
 
 pub data Model {
   today: Int = 3,
@@ -59,9 +70,9 @@ pub fn ModelGrant.budget(self, category: Category) -> Int? {
 fn ModelGrant.has_day(self, day: Day) -> Bool { @first_day <= day <= @last_day }
 pub fn ModelGrant.has_place(self, place: Place) -> Bool { @only_in is none or @only_in == place }
 
-// Adds up the shares that pass the test and haven't been disallowed.
+// Adds up the live cost of the shares that pass the test.
 pub fn Model.live(self, test: fn(ModelShare) -> Bool) -> Int {
-  @shares.sum(share => if share.stage != :disallowed and test(share) { share.amount } else { 0 })
+  @shares.sum(share => if test(share) { share.live_cost() } else { 0 })
 }
 
 pub fn Model.charged(self, grant: Int, category: Category) -> Int {
@@ -98,7 +109,7 @@ fn Model.is_same_cost(self, first: Int, second: Int) -> Bool {
 fn Model.objections(self, expense: Int, part: ModelPart) -> Refusals {
   (terms, cost) = (@grants[part.grant], @expenses[expense])
   has_disallowed = @shares.any(
-    s => @is_same_cost(s.expense, expense) and s.grant == part.grant and s.stage == :disallowed
+    s => @is_same_cost(s.expense, expense) and s.grant == part.grant and s.is_rejected()
   )
 
   only_if(not terms.has_day(cost.day), "409 outside_dates")
@@ -124,7 +135,7 @@ fn Model.offer(edit self, expense: Int, amount: Int) {
   }
 }
 
-fn Model.withdraw(edit self, expense: Int) {
+fn Model.drop_proposals(edit self, expense: Int) {
   @shares.retain(s => s.expense != expense or s.stage != :proposed)
 }
 
@@ -160,14 +171,14 @@ pub fn Model.spend(edit self, cost: ModelExpense) -> Refusals {
 }
 
 pub fn Model.propose_again(edit self, expense: Int) -> Refusals {
-  @withdraw(expense)
+  @drop_proposals(expense)
   @offer(expense, @unfunded(expense))
   []
 }
 
 pub fn Model.divide(edit self, expense: Int, parts: [ModelPart]) -> Refusals {
   var after = copy self
-  after.withdraw(expense)
+  after.drop_proposals(expense)
   lines = Set.of(parts.map(part => (part.grant, part.category)))
   refusals = parts.flat_map(part => after.objections(expense, part))
     + only_if(lines.size < parts.size, "400")
@@ -182,13 +193,13 @@ pub fn Model.divide(edit self, expense: Int, parts: [ModelPart]) -> Refusals {
 
 // If it isn't finance that asks, it's whoever entered the expense.
 pub fn Model.void(edit self, expense: Int, is_finance: Bool) -> Refusals {
-  if not is_finance and @shares.any(s => s.expense == expense and s.stage == :disallowed) {
+  if not is_finance and @shares.any(s => s.expense == expense and not s.credits.is_empty()) {
     return ["403"]
   }
 
   if @voided.has(expense) { return ["409 already_void"] }
   if @live(s => s.expense == expense and s.stage != :proposed) > 0 { return ["409 claimed"] }
-  @withdraw(expense)
+  @drop_proposals(expense)
   @voided.push(expense)
   []
 }
@@ -231,14 +242,35 @@ pub fn Model.accept(edit self, donor: Funder, at: Int) -> Refusals {
   []
 }
 
-pub fn Model.disallow(edit self, donor: Funder, at: Int) -> Refusals {
-  ModelShare { expense, grant, amount, stage, .. } = @shares[at]
-  if donor != @grants[grant].donor { return ["404"] }
-  if stage == :disallowed { return ["409 already_decided"] }
+fn Model.credit(edit self, at: Int, is_disallowance: Bool, amount: Fils?, reason: Str) -> Refusals {
+  live_cost = @shares[at].live_cost()
+  cost: Int = amount else live_cost
+  if live_cost == 0 { return ["409 already_decided"] }
+  if cost > live_cost { return ["409 over_line"] }
 
-  @shares[at].stage = :disallowed
+  earlier = @shares.filter(s => s.on_claim == @shares[at].on_claim).sum(s => s.credits.size)
+  edit line = @shares[at]
+  line.credits.push(ModelCredit { number: earlier + 1, is_disallowance, cost, reason })
+  if line.live_cost() == 0 {
+    line.stage = if line.is_rejected() { :disallowed } else { :withdrawn }
+  }
+
+  []
+}
+
+pub fn Model.withdraw(edit self, at: Int, amount: Fils?, reason: Str) -> Refusals {
+  @credit(at, is_disallowance: false, amount, reason)
+}
+
+pub fn Model.disallow(edit self, donor: Funder, at: Int, amount: Fils?, reason: Str) -> Refusals {
+  ModelShare { expense, grant, .. } = @shares[at]
+  if donor != @grants[grant].donor { return ["404"] }
+  rejected: Int = amount else @shares[at].live_cost()
+  refusals = @credit(at, is_disallowance: true, amount, reason)
+  if not refusals.is_empty() { return refusals }
+
   waiting = @live(s => s.expense == expense and s.grant == grant and s.stage == :proposed)
   @shares.retain(s => s.expense != expense or s.grant != grant or s.stage != :proposed)
-  @offer(expense, amount + waiting)
+  @offer(expense, rejected + waiting)
   []
 }

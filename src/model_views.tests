@@ -29,10 +29,10 @@ pub fn expect_same_expenses(books: Model, team: Office) {
   all = positions(books.expenses.size)
   for expense in all {
     shown = team.finance.get("/expenses/{expense + 1}")
-    shares = books.shares
-      .filter(s => s.expense == expense)
-      .map(s => "{Jod.units(s.amount)} {s.stage.name} on {s.grant + 1}")
-    expect shares_in(shown) == shares.join(", ")
+    shares = books.shares.filter(s => s.expense == expense)
+    expect shares_in(shown)
+      == shares.map(s => "{Jod.units(s.amount)} {s.stage.name} on {s.grant + 1}").join(", ")
+    for index, share in shares { expect_same_credited(share, shown, "shares.{index}") }
     voucher = books.expenses[expense].voucher.map(number => typed_voucher(number, expense))
     expect shown.json_at("voucher") == json.encode(voucher)
     expect fils_at(shown, "claimed")
@@ -42,7 +42,7 @@ pub fn expect_same_expenses(books: Model, team: Office) {
   }
 
   unclaimed = all.filter(i => proposed_of(books, i) + books.unfunded(i) > 0)
-  rejected = unclaimed.filter(i => books.shares.any(s => s.expense == i and s.stage == :disallowed))
+  rejected = unclaimed.filter(i => books.shares.any(s => s.expense == i and s.is_rejected()))
   expect team.listed("only=unclaimed") == ids(unclaimed)
   expect team.listed("only=rejected") == ids(rejected)
   expect team.listed("only=unfunded") == ids(all.filter(i => books.unfunded(i) > 0))
@@ -50,6 +50,24 @@ pub fn expect_same_expenses(books: Model, team: Office) {
     waiting = proposed_on(books, grant).map(s => s.expense).sorted()
     expect team.listed("proposed_on={grant + 1}") == ids(waiting)
   }
+}
+
+fn cost_disallowed(share: ModelShare) -> Int { share.disallowances().sum(credit => credit.cost) }
+
+fn cost_withdrawn(share: ModelShare) -> Int {
+  share.amount - share.live_cost() - cost_disallowed(share)
+}
+
+// `at` is the path of a share or a line in the reply.
+fn expect_same_credited(share: ModelShare, shown: Reply, at: Str) {
+  expect fils_at(shown, "{at}.cost_disallowed") == cost_disallowed(share)
+  expect fils_at(shown, "{at}.cost_withdrawn") == cost_withdrawn(share)
+  expect shown.json_at("{at}.reason")
+    == if share.disallowances().last() is some(latest) {
+      json.encode(latest.reason)
+    } else {
+      "null"
+    }
 }
 
 fn ids(expenses: [Int]) -> List<Int> { expenses.map(expense => expense + 1) }
@@ -83,11 +101,13 @@ pub fn expect_same_claims(books: Model, claim_ids: [Int], reader: TestClient, do
   var bodies = List<Text>()
   for at, id in claim_ids {
     (totals, lines) = (reader.get("/claims/{id}"), reader.get("/claims/{id}/lines"))
+    credits = reader.get("/claims/{id}/credits")
     if donors.has(books.grants[books.claims[at].grant].donor) {
       expect_same_claim(books, at, totals, lines)
+      expect_same_credits(books, at, credits)
       bodies.push(totals.body)
     } else {
-      expect totals.status() == 404 and lines.status() == 404
+      expect totals.status() == 404 and lines.status() == 404 and credits.status() == 404
     }
   }
 
@@ -97,23 +117,20 @@ pub fn expect_same_claims(books: Model, claim_ids: [Int], reader: TestClient, do
 fn expect_same_claim(books: Model, position: Int, totals: Reply, shown: Reply) {
   made = books.claims[position]
   lines = books.shares.filter(s => s.on_claim == position).sorted_by(s => s.line)
-  var overhead = 0, disallowed = 0, reversed = 0, due = 0
+  var overhead = 0, reversed = 0, due = 0
   for index, line in lines {
     (at, earned) = ("items.{index}", line.amount * made.rate / 10_000)
-    is_live = line.stage != :disallowed
+    kept = earned * line.live_cost() / line.amount
     expect shown.int_at("{at}.number") == line.line
     expect shown.int_at("{at}.expense_id") == line.expense + 1
     expect shown.text_at("{at}.status") == line.stage.name
     expect fils_at(shown, "{at}.cost") == line.amount and fils_at(shown, "{at}.overhead") == earned
-    expect fils_at(shown, "{at}.overhead_reversed") == if is_live { 0 } else { earned }
+    expect fils_at(shown, "{at}.overhead_reversed") == earned - kept
+    expect_same_credited(line, shown, at)
 
     overhead += earned
-    if is_live {
-      due += line.amount + earned
-    } else {
-      disallowed += line.amount
-      reversed += earned
-    }
+    due += line.live_cost() + kept
+    reversed += earned - kept
   }
 
   expect totals.int_at("grant_id") == made.grant + 1
@@ -122,8 +139,30 @@ fn expect_same_claim(books: Model, position: Int, totals: Reply, shown: Reply) {
   expect totals.int_at("undecided_lines") == lines.count(s => s.stage == :submitted)
   expect fils_at(totals, "cost") == lines.sum(s => s.amount)
   expect fils_at(totals, "overhead") == overhead and fils_at(totals, "due") == due
-  expect fils_at(totals, "cost_disallowed") == disallowed
+  expect fils_at(totals, "cost_disallowed") == lines.sum(s => cost_disallowed(s))
+  expect fils_at(totals, "cost_withdrawn") == lines.sum(s => cost_withdrawn(s))
   expect fils_at(totals, "overhead_reversed") == reversed
+}
+
+fn expect_same_credits(books: Model, position: Int, listed: Reply) {
+  lines = books.shares.filter(s => s.on_claim == position)
+  expect listed.int_at("items.size") == lines.sum(s => s.credits.size)
+  for line in lines {
+    earned = line.amount * books.claims[position].rate / 10_000
+    var live = line.amount
+    for credit in line.credits {
+      at = "items.{credit.number - 1}"
+      kept_before = earned * live / line.amount
+      live -= credit.cost
+      expect listed.int_at("{at}.number") == credit.number
+        and listed.int_at("{at}.line") == line.line
+      expect listed.text_at("{at}.kind")
+        == if credit.is_disallowance { "disallowed" } else { "withdrawn" }
+      expect listed.text_at("{at}.reason") == credit.reason
+      expect fils_at(listed, "{at}.cost") == credit.cost
+      expect fils_at(listed, "{at}.overhead") == kept_before - earned * live / line.amount
+    }
+  }
 }
 
 fn soonest_first(books: Model) -> List<Int> {
