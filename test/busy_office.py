@@ -115,6 +115,26 @@ def vouchers_at_once(program):
         assert sorted(statuses) == [201] + 7 * [409], statuses
 
 
+def credits_at_once(program, finance, donor):
+    """Each line has room for five of the eight credits that are sent for it."""
+    grant = add_grant(finance, "Audited", "2020-12-31", {"tents": 10_000})["id"]
+    for _ in range(20):
+        spend(program, "tents", 500)
+    path = f"/claims/{call(finance, 'POST', f'/grants/{grant}/claims', {}, 201)['id']}"
+
+    def credit(i):
+        token, verb = (donor, "disallow") if i % 4 < 2 else (finance, "withdraw")
+        body = {"reason": "م" * 2000, "amount": 100}
+        return send(token, "POST", f"{path}/lines/{i // 8 + 1}/{verb}", body, i)[0]
+
+    statuses = timed("credits", lambda: at_once(160, credit))
+    assert sorted(statuses) == 100 * [200] + 60 * [409], statuses
+    listed = call(donor, "GET", f"{path}/credits")["items"]
+    assert [made["number"] for made in listed] == list(range(1, 101))
+    assert sum(made["cost"] + made["overhead"] for made in listed) == 10_700
+    assert call(donor, "GET", path)["due"] == 0
+
+
 def long_claim(program, finance):
     """A backlog that's too large to claim, and then the largest claim, which takes seconds, while
     staff go on entering expenses on the same grant."""
@@ -146,6 +166,11 @@ def long_claim(program, finance):
     line = call(finance, "GET", path)["budget_lines"][0]
     assert line["claimed"] == claim.result()["cost"] == 10 * LONG_CLAIM, line
     assert line["claimed"] + line["proposed"] == 10 * (BACKLOG + entered), line
+
+    path = f"/claims/{claim.result()['id']}"
+    timed("credit on the long claim", lambda: call(
+        finance, "POST", f"{path}/lines/{LONG_CLAIM}/withdraw", {"reason": "Twice", "amount": 1}))
+    assert call(finance, "GET", path)["due"] == claim.result()["due"] - Decimal("1.07")
 
 
 def largest_requests(program, finance):
@@ -180,6 +205,7 @@ def main():
         many_at_once(program, finance, donor)
         claims_at_once(program, finance)
         vouchers_at_once(program)
+        credits_at_once(program, finance, donor)
         long_claim(program, finance)
         largest_requests(program, finance)
     finally:
