@@ -1,5 +1,6 @@
 // How much of each budget line and each expense is proposed or claimed. These are added up from the
-// shares whenever they're read, so there's no stored total to go stale.
+// shares whenever they're read, so there's no stored total to go stale. Only a line's live cost
+// counts as claimed.
 import format
 import json { Json }
 import sql { Row }
@@ -20,11 +21,16 @@ pub data LineBalance is Json, Row {
   unspent: Amount,
 }
 
+// A budget line may have very many shares, so those with credits are found by their own index.
 pub fn of_budget_lines(books: Books) -> sql.Rows<LineBalance> {
   """
     select budget_line.*, claimed, proposed, budget - claimed - proposed as unspent
     from {books.budget_lines()}, lateral (
-      select {totals} from {books.shares()} where share.budget_line_id = budget_line.id) totals
+      select {proposed} as proposed, {as_claimed} - (
+        select {credited} from {books.shares()}
+        where share.budget_line_id = budget_line.id and cost_disallowed + cost_withdrawn > 0
+      ) as claimed
+      from {books.shares()} where share.budget_line_id = budget_line.id) totals
     """
 }
 
@@ -46,7 +52,8 @@ pub fn of_expenses(books: Books) -> sql.Rows<ExpenseBalance> {
     select expense.*, claimed, proposed,
       case when voided_by is null then amount - claimed - proposed else 0 end as unfunded
     from {books.expenses()}, lateral (
-      select {totals} from {books.shares()} where share.expense_id = expense.id) totals
+      select {proposed} as proposed, {as_claimed} - {credited} as claimed
+      from {books.shares()} where share.expense_id = expense.id) totals
     """
 }
 
@@ -54,10 +61,6 @@ pub fn of_expense(edit tx: Tx, books: Books, expense: Expense) -> ExpenseBalance
   row.required(tx.find<ExpenseBalance>(of_expenses(books), expense.id))
 }
 
-// Only a line's live cost counts as claimed.
-const totals: Sql = """
-  coalesce(
-    sum(share.amount - cost_disallowed - cost_withdrawn) filter (where status <> 'proposed'),
-    0) as claimed,
-  coalesce(sum(share.amount) filter (where status = 'proposed'), 0) as proposed
-  """
+const proposed: Sql = "coalesce(sum(share.amount) filter (where status = 'proposed'), 0)"
+const as_claimed: Sql = "coalesce(sum(share.amount) filter (where status <> 'proposed'), 0)"
+const credited: Sql = "coalesce(sum(cost_disallowed + cost_withdrawn), 0)"

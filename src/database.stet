@@ -395,6 +395,16 @@ pub Migrations is db.Schema {
           validate constraint crediting_reverses_overhead
         """,
     ),
+    // Few shares have credits. Finding just those takes half as long as subtracting from every
+    // share.
+    db.step(
+      "index_credited_shares",
+      """
+        create index credited_share on share (budget_line_id)
+          where cost_disallowed + cost_withdrawn > 0;
+        create index rejected_share on share (expense_id, grant_id) where cost_disallowed > 0
+        """,
+    ),
     // Each of these seven replaces a rule that took a line to be wholly live or wholly disallowed.
     db_rules.always(
       "live_cost_fits_its_expense",
@@ -410,9 +420,9 @@ pub Migrations is db.Schema {
       "live_cost_fits_its_budget_line",
       "budget_line",
       """
-        budget >= (
-          select coalesce(sum(amount - cost_disallowed - cost_withdrawn), 0) from share
-          where budget_line_id = budget_line.id)
+        budget >= (select coalesce(sum(amount), 0) from share where budget_line_id = budget_line.id)
+          - (select coalesce(sum(cost_disallowed + cost_withdrawn), 0) from share
+            where budget_line_id = budget_line.id and cost_disallowed + cost_withdrawn > 0)
         """,
     ),
     db_rules.drop("budget_line_is_not_overspent"),
