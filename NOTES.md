@@ -31,6 +31,7 @@ None.
 - An accepted line may still be credited, as after an audit. Credited money goes back to the budget line, and a line with no live cost is final.
 - A credit is never dated before an earlier one of its claim, whatever the clock says.
 - A withdrawn amount stays unfunded until finance acts, even if more of the expense is then disallowed and offered elsewhere.
+- `only=rejected` lists an expense whenever some of it was disallowed and some isn't claimed now. So one that another grant had taken is listed again if finance withdraws it from there.
 - Once a grant has disallowed any of an expense, it's offered no more of it, and what was still proposed on it is offered elsewhere too. The rest of the line, and its other lines for that expense, stay for the donor to decide.
 - A new grant, or money that comes free, doesn't move other expenses' proposals or fund them by itself. Finance asks for a new proposal.
 - An expense can't be edited. One that's wrong is voided and entered again, which is refused while any of its lines has live cost.
