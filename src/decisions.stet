@@ -106,11 +106,9 @@ fn credit<J: Job>(
 
   view = caller.donors_view()
   line = find_line(edit tx, view, claim_id, number)
-  Reduction { cost, overhead, after } = line.standing.value.credited(
-    kind, why.amount,
-  ) catch refusal {
-    fail explain(refusal)
-  }
+  before = line.standing.value
+  taken = before.credited(kind, why.amount) catch refusal { fail explain(refusal) }
+  Reduction { cost, overhead, after } = taken
 
   reason: Text? = if kind == :disallowed { why.reason } else { line.reason }
   tx.must_change("""
