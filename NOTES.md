@@ -1,10 +1,10 @@
 # Notes
 
 ## Open questions
-None.
+- What should a refund do when it's more than is unfunded and proposed, so that it reaches cost that's on a claim? The ticket doesn't say, and just recording it would leave donors charged more than the expense cost, against rule 1. For now it gets 409 `claimed`, and finance first withdraws the difference from a line. The service could withdraw by itself, but would need a rule for which donor is credited, and a reason to show them.
 
 ## Rules that must always hold
-1. An expense's live cost and proposals never add up to more than it cost. A line's live cost is its cost less its credits, which are what its donor has disallowed and what finance has withdrawn.
+1. An expense's live cost and proposals never add up to more than it cost, which is its amount less its refunds. A line's live cost is its cost less its credits, which are what its donor has disallowed and what finance has withdrawn.
 2. No cost goes to a grant whose dates, location or category exclude it.
 3. Crediting a cost also reverses the overhead claimed on it. A line keeps its original overhead × live cost ÷ original cost, rounded down to the fils, so crediting an amount in pieces reverses the same as crediting it in one go.
 4. No budget line is charged more than the donor put in it.
@@ -17,6 +17,8 @@ None.
 11. Once a grant has disallowed any of a voucher's cost, no expense with that voucher is proposed to it or newly claimed from it, however often it's voided and entered again.
 12. A line's credits never add up to more than its cost or its overhead, even if they're sent at once.
 13. A claim's `due` is its original cost and overhead, less those of its listed credits. A credit is never changed or removed, and a claim's credits are numbered 1, 2, 3 with no gap or repeat.
+14. An expense's refunds never add up to more than its amount, even if they're sent at once, and a refund is never undone.
+15. A refund changes no other expense, and one that's refused changes nothing.
 
 ## Other rules
 - A token that's revoked or replaced stops working at once, even for a request that it had already begun to send.
@@ -34,7 +36,9 @@ None.
 - `only=rejected` lists an expense whenever some of it was disallowed and some isn't claimed now. So one that another grant had taken is listed again if finance withdraws it from there.
 - Once a grant has disallowed any of an expense, it's offered no more of it, and what was still proposed on it is offered elsewhere too. The rest of the line, and its other lines for that expense, stay for the donor to decide.
 - A new grant, or money that comes free, doesn't move other expenses' proposals or fund them by itself. Finance asks for a new proposal.
-- An expense can't be edited. One that's wrong is voided and entered again, which is refused while any of its lines has live cost.
+- An expense can't be edited, though it may be refunded. One that's wrong is voided and entered again, which is refused while any of its lines has live cost.
+- A void expense still shows what was refunded of it, but neither its amount nor its refunds count as spent.
+- Only the total of an expense's refunds is kept, and not each one's amount, author or time.
 - An amendment is refused if it would exclude, or leave no budget for, a cost that's proposed or live on a claim. A new overhead rate applies only to later claims.
 - The report on lapsing money leaves out a grant that has ended or is fully claimed. What's still proposed on one that has ended is in the report on unclaimed spending.
 
