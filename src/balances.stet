@@ -50,7 +50,7 @@ pub data ExpenseBalance is Json, Row {
 pub fn of_expenses(books: Books) -> sql.Rows<ExpenseBalance> {
   """
     select expense.*, claimed, proposed,
-      case when voided_by is null then amount - claimed - proposed else 0 end as unfunded
+      case when voided_by is null then amount - refunded - claimed - proposed else 0 end as unfunded
     from {books.expenses()}, lateral (
       select {proposed} as proposed, {as_claimed} - {credited} as claimed
       from {books.shares()} where share.expense_id = expense.id) totals

@@ -586,5 +586,25 @@ pub Migrations is db.Schema {
         """,
     ),
     db_rules.drop("line_only_moves_forward"),
+    // The total of an expense's refunds. An older build would count that money as still spent.
+    db.step(
+      "add_refunded",
+      """
+        alter table expense
+          add column refunded numeric(13, 3) not null default 0,
+          add constraint refunds_fit_their_expense check (refunded between 0 and amount)
+        """,
+    ).block_rollback(),
+    db_rules.on_update("refund_is_never_undone", "expense", "new.refunded >= old.refunded"),
+    db_rules.always(
+      "live_cost_fits_its_net_expense",
+      "expense",
+      """
+        amount - refunded >= (
+          select coalesce(sum(amount - cost_disallowed - cost_withdrawn), 0) from share
+          where expense_id = expense.id)
+        """,
+    ),
+    db_rules.drop("live_cost_fits_its_expense"),
   ]
 }

@@ -36,10 +36,29 @@ fn with_a_share(scene: fn(Office)) {
 
 test "the database refuses shares that pass their expense or their budget line" {
   with_a_share(_ => {
-    expect_broken("live_cost_fits_its_expense", "update share set amount = 60.001")
-    expect_broken("live_cost_fits_its_expense", "update expense set amount = 59.999")
+    expect_broken("live_cost_fits_its_net_expense", "update share set amount = 60.001")
+    expect_broken("live_cost_fits_its_net_expense", "update expense set amount = 59.999")
     expect_broken("void_expense_has_no_live_cost", "update expense set voided_by = 1")
     expect_broken("live_cost_fits_its_budget_line", "update budget_line set budget = 59.999")
+  })
+}
+
+test "the database refuses a refund of cost that's still proposed or claimed" {
+  with_a_share(team => {
+    expect_broken("live_cost_fits_its_net_expense", "update expense set refunded = 0.001")
+    expect team.withdraw(team.make_claim(1), 1, 20).status() == 200
+    expect_broken("live_cost_fits_its_net_expense", "update expense set refunded = 20.001")
+    expect_allowed("update expense set refunded = 20")
+  })
+}
+
+test "the database keeps refunds within their expense, and won't undo one" {
+  with_office(team => {
+    _ = team.spend(60)
+    expect_broken("refunds_fit_their_expense", "update expense set refunded = 60.001")
+    expect_allowed("update expense set refunded = 60")
+    expect_broken("refunds_fit_their_expense", "update expense set amount = 59.999")
+    expect_broken("refund_is_never_undone", "update expense set refunded = 59.999")
   })
 }
 
@@ -214,6 +233,12 @@ test "an expense from the first release has no voucher" {
   })
 }
 
+test "an expense from the first release has nothing refunded" {
+  with_upgraded_server(first_release_steps, first_release_books, () => {
+    expect add_person("finance").get("/expenses/1").json_at("refunded") == "0.000"
+  })
+}
+
 const a_large_old_claim: Sql = """
   {first_release_books};
   insert into expense (spent_on, location, category, amount, description, entered_by)
@@ -282,7 +307,7 @@ test "the database keeps a line's totals equal to its credits, and never alters 
 test "the database holds the rest of a partly disallowed line to its rules" {
   with_a_share(team => {
     expect team.north.disallow(team.make_claim(1), 1, 20).status() == 200
-    expect_broken("live_cost_fits_its_expense", "update expense set amount = 39.999")
+    expect_broken("live_cost_fits_its_net_expense", "update expense set amount = 39.999")
     expect_broken("live_cost_fits_its_budget_line", "update budget_line set budget = 39.999")
     expect_broken("live_cost_is_eligible", "update donor_grant set ends_on = '2027-02-14'")
     expect_broken("void_expense_has_no_live_cost", "update expense set voided_by = 1")

@@ -15,7 +15,7 @@ import ./balances { ExpenseBalance }
 import ./calendar
 import ./eligibility { Cost }
 import ./fields { Code, Paging, Remark, Voucher }
-import ./money { Price }
+import ./money { Amount, Price }
 import ./shares { Share }
 
 pub fn add_routes(edit router: http.Router<Bearer>) {
@@ -34,7 +34,8 @@ pub data Expense is Json, Row {
   spent_on: Date,
   location: Text,
   category: Text,
-  amount: Price,
+  amount: Price,  // As it was entered. It cost this less what's refunded.
+  refunded: Amount,
   description: Text,
   voucher: format.Flat<ShownVoucher>,
   entered_by: Int,

@@ -3,7 +3,7 @@
 import json { Json }
 import sql
 import server/db { Schema }
-import server/scenarios { Reply, TestClient, as_user }
+import server/scenarios { Reply, TestClient, anonymous, as_user, becomes_true, start }
 import server/test_db
 import ./database
 import ./main
@@ -18,7 +18,13 @@ pub fn with_server(scene: fn()) {
 // The database has run only the first `steps` migrations, and has these rows.
 pub fn with_upgraded_server(steps: Int, rows: Sql, scene: fn()) {
   earlier = database.Migrations.steps[..steps]
-  test_db.run(main.main, earlier, settings: ["ADMIN_TOKEN={admin_token}"], inserts: [rows], scene)
+  settings = ["ADMIN_TOKEN={admin_token}"]
+  test_db.run(main.main, earlier, autostart: false, settings, inserts: [rows], () => {
+    // Each migration takes about 250 ms of simulated time, and `autostart` would only wait 10 s.
+    start([])
+    expect becomes_true(1m, () => anonymous().get("/healthz").end is :status(200))
+    scene()
+  })
 }
 
 pub fn with_token(name: Str, token: Str) -> TestClient {

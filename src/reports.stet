@@ -39,7 +39,9 @@ data Unclaimed is Json {
 fn report_unclaimed(caller: May<ReadReports>, edit tx: Tx) -> Unclaimed {
   books = caller.books()
   spent = row.required(
-    tx.one<Jod>("select coalesce(sum(amount), 0) from {books.expenses()} where voided_by is null")
+    tx.one<Jod>(
+      "select coalesce(sum(amount - refunded), 0) from {books.expenses()} where voided_by is null"
+    )
   )
   proposed = tx.all<Proposed>("""
     select grant_id, name, ends_on, count(*) as expenses, sum(amount) as amount
