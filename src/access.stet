@@ -196,8 +196,14 @@ Credits is tables.Shared { name = "credit" }
 
 pub fn accounts(_: May<ManageAccounts>) -> Table<Accounts> { Accounts.rows() }
 
-// Program staff may void only what they entered, and only until any of it has been credited.
-pub fn check_may_void(caller: May<VoidExpenses>, entered_by: Int, has_credit: Bool) {
+// Program staff may void only what they entered, and only until any of it has been credited or
+// refunded.
+pub fn check_may_void(
+  caller: May<VoidExpenses>,
+  entered_by: Int,
+  has_credit: Bool,
+  has_refund: Bool,
+) {
   if caller.role == :finance { return }
   if caller.account_id != entered_by {
     fail error.forbidden("Only finance may void someone else's expense.")
@@ -205,6 +211,10 @@ pub fn check_may_void(caller: May<VoidExpenses>, entered_by: Int, has_credit: Bo
 
   if has_credit {
     fail error.forbidden("Only finance may void an expense that has a credit.")
+  }
+
+  if has_refund {
+    fail error.forbidden("Only finance may void an expense that has a refund.")
   }
 }
 

@@ -25,6 +25,7 @@ const routes: List<(Text, Text, Text)> = [
   ("GET", "/expenses", "program finance director"),
   ("GET", "/expenses/99", "program finance director"),
   ("POST", "/expenses/99/void", "program finance"),
+  ("POST", "/expenses/99/refund", "finance"),
   ("POST", "/expenses/99/proposal", "finance"),
   ("PUT", "/expenses/99/proposal", "finance"),
   ("POST", "/grants/99/claims", "finance"),
@@ -106,6 +107,7 @@ fn set_up_donor(name: Str) -> Customer {
   expenses = List.filled_by(5, _ => team.enter(receipt).int_at("id"))
   _ = team.submit(grant, json.object().put("expense_ids", expenses[..2]).finish())
   _ = (team.propose_again(expenses[2]), team.divide(expenses[3], [(line, 1)]))
+  _ = (team.refund(expenses[2], 10), team.refund(expenses[3], 300))
   _ = team.program.post("/expenses/{expenses[4]}/void", "")
 
   for path in ["/claims", "/claims/{made}/lines", "/claims/{made}/credits"] {

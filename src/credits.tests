@@ -3,7 +3,7 @@ import time
 import server/scenarios { Reply, move_clock }
 import ./office {
   Office, Terms, add_person, credits_in, new_donor, shares_in, with_office, with_upgraded_server,
-  Receipt, camps, winter, trucking, water, with_winter_and_camps,
+  Receipt, camps, winter, trucking, water, with_winter_and_camps, is_conflict, shown,
 }
 
 with scenarios
@@ -49,15 +49,6 @@ fn with_a_line(scene: fn(Office, Int)) {
     expect team.due(made) == "642.000"
     scene(team, made)
   })
-}
-
-// The named fields of a reply, as JSON with spaces between.
-fn shown(reply: Reply, paths: Str) -> Text {
-  paths.words().map(path => reply.json_at(path)).join(" ")
-}
-
-fn is_conflict(reply: Reply, code: Str) -> Bool {
-  reply.status() == 409 and reply.text_at("code") == code
 }
 
 test "a donor disallows a line a part at a time, and can accept the rest in between" {

@@ -135,7 +135,7 @@ fn void_expense(caller: May<VoidExpenses>, edit tx: Tx, id: Int) -> ExpenseView 
   expense = find(edit tx, books, id)
   has_credit = shares.of_expense(edit tx, books, expense)
     .any(share => share.cost_disallowed + share.cost_withdrawn > 0)
-  access.check_may_void(caller, expense.entered_by, has_credit)
+  access.check_may_void(caller, expense.entered_by, has_credit, has_refund: expense.refunded > 0)
 
   if expense.voided_by is not none { fail error.conflict("It's already void.", "already_void") }
   if balances.of_expense(edit tx, books, expense).claimed > 0 {

@@ -78,6 +78,14 @@ test "an expense can't be voided while a claim for it is live" {
   })
 }
 
+test "only finance may void an expense that has a refund, however small" {
+  with_office(team => {
+    expect team.refund(team.spend(100), 0.001).status() == 200
+    expect team.program.post("/expenses/1/void", "").status() == 403
+    expect team.finance.post("/expenses/1/void", "").json_at("unfunded") == "0.000"
+  })
+}
+
 test "only finance may void an expense that has a disallowed line, even with no voucher" {
   with_office(team => {
     _ = (team.add_grant(Terms { name: "Camps" }), team.add_grant(Terms { name: "Next" }))

@@ -15,6 +15,7 @@ import ./database
 import ./reports
 import ./amendments
 import ./proposals
+import ./refunds
 import ./decisions
 import ./claims
 import ./credits
@@ -38,6 +39,7 @@ fn add_routes(edit router: http.Router<Bearer>) {
   credits.add_routes(edit router)
   decisions.add_routes(edit router)
   proposals.add_routes(edit router)
+  refunds.add_routes(edit router)
   amendments.add_routes(edit router)
   reports.add_routes(edit router)
   router.health("/healthz", () => true)

@@ -102,6 +102,15 @@ pub fn Office.enter(self, receipt: Receipt) -> Reply {
 
 pub fn Office.spend(self, amount: Jod) -> Int { @enter(Receipt { amount }).int_at("id") }
 
+// The named fields of a reply, as JSON with spaces between.
+pub fn shown(reply: Reply, paths: Str) -> Text {
+  paths.words().map(path => reply.json_at(path)).join(" ")
+}
+
+pub fn is_conflict(reply: Reply, code: Str) -> Bool {
+  reply.status() == 409 and reply.text_at("code") == code
+}
+
 // An expense's shares in one line, such as "40.000 proposed on 2, 5.000 disallowed on 1".
 pub fn shares_in(expense: Reply) -> Text {
   List
@@ -184,6 +193,10 @@ pub fn Office.divide(self, expense_id: Int, parts: [(Int, Jod)]) -> Reply {
 
 pub fn Office.propose_again(self, expense_id: Int) -> Reply {
   @finance.post("/expenses/{expense_id}/proposal", "")
+}
+
+pub fn Office.refund(self, expense_id: Int, amount: Jod) -> Reply {
+  @finance.post("/expenses/{expense_id}/refund", json.object().put("amount", amount).finish())
 }
 
 // The grants in README.md. Each has one budget line, with the same id.
