@@ -33,6 +33,7 @@ type Action =
   | enter_again(expense: Pick, is_finance: Bool, cost: ModelExpense)
   | propose_again(expense: Pick)
   | divide(expense: Pick, parts: PickedParts)
+  | refund(expense: Pick, amount: Fils)
   | void(expense: Pick, is_finance: Bool)
   | submit(grant: Pick, through: Day?, expenses: Picks?)
   | accept(line: Pick)
@@ -79,6 +80,11 @@ fn Trial.act(edit self, action: Action) -> Text? {
         }
       }),
     )
+    :refund(pick, amount) => {
+      expense = picked(pick, expenses)
+      reply = @team.refund(expense + 1, Jod.units(amount))
+      expect_answer(reply, 200, @model.refund(expense, amount))
+    }
     :void(pick, is_finance) => @void(picked(pick, expenses), is_finance)
     :submit(pick, through, chosen) => {
       @submit(picked(pick, grants), through, chosen.map(all => all.map(p => picked(p, expenses))))
@@ -319,7 +325,7 @@ fn likely_part(edit rng: Rng) -> PickedPart {
 fn likely_action(edit rng: Rng) -> Action {
   pick = rng.below(5)
   part: Fils? = if rng.chance(0.7) { 1 + rng.below(40) } else { none }
-  match rng.below(29) {
+  match rng.below(32) {
     0 => :add_grant(likely_grant(edit rng))
     1..=3 => :amend(pick, likely_term(edit rng))
     4..=7 => :spend(likely_expense(edit rng))
@@ -334,6 +340,7 @@ fn likely_action(edit rng: Rng) -> Action {
     21..=23 => :disallow(pick, part)
     24..=25 => :withdraw(pick, part)
     26..=27 => :enter_again(pick, rng.chance(0.5), likely_expense(edit rng))
+    28..=30 => :refund(pick, 1 + rng.below(60))
     else => :decide_as_other_donor(pick, rng.chance(0.5))
   }
 }
@@ -344,16 +351,22 @@ test "the server agrees with the model through a long run that meets every answe
   with_office(team => {
     var trial = Trial { team, south: new_donor("South") }
     var rng = random.new(1)
-    var answers = Set<Text>()
+    var answers = Set<Text>(), to_refunds = Set<Text>()
     for _ in 0..4 { _ = trial.act(:add_grant(likely_grant(edit rng))) }
     _ = trial.act(:spend(likely_expense(edit rng)))
 
-    for step in 1..=700 {
-      if trial.act(likely_action(edit rng)) is some(answer) { answers.add(answer) }
+    for step in 1..=800 {
+      action = likely_action(edit rng)
+      if trial.act(action) is some(answer) {
+        answers.add(answer)
+        if action is :refund(_, _) { to_refunds.add(answer) }
+      }
+
       if step % 50 == 0 { trial.expect_same_books() }
       if step % 200 == 0 { _ = trial.act(:next_day) }
     }
 
+    expect to_refunds.keys().sorted() == ["200", "409 already_void", "409 claimed", "409 over_cost"]
     expect answers.keys().sorted() == [
       "200",
       "201",

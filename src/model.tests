@@ -28,6 +28,7 @@ pub data ModelExpense {
   voucher: VoucherNumber?,
 }
 
+pub data ModelRefund { expense: Int, amount: Fils }
 pub data ModelPart { grant: Int, category: Category, amount: Int }
 pub data ModelClaim { grant: Int, rate: Rate }
 pub type Stage = proposed | submitted | accepted | disallowed | withdrawn
@@ -57,6 +58,7 @@ pub data Model {
   grants: List<ModelGrant> = [],
   expenses: List<ModelExpense> = [],
   voided: List<Int> = [],
+  refunds: List<ModelRefund> = [],
   shares: List<ModelShare> = [],
   claims: List<ModelClaim> = [],
 }
@@ -83,11 +85,15 @@ pub fn Model.unspent(self, grant: Int, category: Category) -> Int {
   (@grants[grant].budget(category) else 0) - @charged(grant, category)
 }
 
+pub fn Model.refunded(self, expense: Int) -> Int {
+  @refunds.filter(refund => refund.expense == expense).sum(refund => refund.amount)
+}
+
 pub fn Model.unfunded(self, expense: Int) -> Int {
   if @voided.has(expense) {
     0
   } else {
-    @expenses[expense].amount - @live(s => s.expense == expense)
+    @expenses[expense].amount - @refunded(expense) - @live(s => s.expense == expense)
   }
 }
 
@@ -191,12 +197,30 @@ pub fn Model.divide(edit self, expense: Int, parts: [ModelPart]) -> Refusals {
   refusals
 }
 
-// If it isn't finance that asks, it's whoever entered the expense.
-pub fn Model.void(edit self, expense: Int, is_finance: Bool) -> Refusals {
-  if not is_finance and @shares.any(s => s.expense == expense and not s.credits.is_empty()) {
-    return ["403"]
+// Takes back one fils at a time. It's refused if only claimed cost is left to take.
+pub fn Model.refund(edit self, expense: Int, amount: Fils) -> Refusals {
+  if @voided.has(expense) { return ["409 already_void"] }
+  if @refunded(expense) + amount > @expenses[expense].amount { return ["409 over_cost"] }
+
+  var after = copy self
+  after.refunds.push(ModelRefund { expense, amount })
+  while after.unfunded(expense) < 0 {
+    waiting = positions(after.shares.size)
+      .filter(i => after.shares[i].expense == expense and after.shares[i].stage == :proposed)
+    at = waiting.max_by(i => (@grants[after.shares[i].grant].last_day, after.shares[i].grant))
+      else return ["409 claimed"]
+    after.shares[at].amount -= 1
+    after.shares.retain(s => s.amount > 0)
   }
 
+  self = after
+  []
+}
+
+// If it isn't finance that asks, it's whoever entered the expense.
+pub fn Model.void(edit self, expense: Int, is_finance: Bool) -> Refusals {
+  has_credit = @shares.any(s => s.expense == expense and not s.credits.is_empty())
+  if not is_finance and (has_credit or @refunded(expense) > 0) { return ["403"] }
   if @voided.has(expense) { return ["409 already_void"] }
   if @live(s => s.expense == expense and s.stage != :proposed) > 0 { return ["409 claimed"] }
   @drop_proposals(expense)

@@ -35,6 +35,8 @@ pub fn expect_same_expenses(books: Model, team: Office) {
     for index, share in shares { expect_same_credited(share, shown, "shares.{index}") }
     voucher = books.expenses[expense].voucher.map(number => typed_voucher(number, expense))
     expect shown.json_at("voucher") == json.encode(voucher)
+    expect fils_at(shown, "amount") == books.expenses[expense].amount
+    expect fils_at(shown, "refunded") == books.refunded(expense)
     expect fils_at(shown, "claimed")
       == books.live(s => s.expense == expense and s.stage != :proposed)
     expect fils_at(shown, "proposed") == proposed_of(books, expense)
@@ -172,7 +174,7 @@ fn soonest_first(books: Model) -> List<Int> {
 pub fn expect_same_unclaimed(books: Model, reader: TestClient) {
   report = reader.get("/reports/unclaimed")
   standing = positions(books.expenses.size).filter(i => not books.voided.has(i))
-  spent = standing.sum(i => books.expenses[i].amount)
+  spent = standing.sum(i => books.expenses[i].amount - books.refunded(i))
   expect fils_at(report, "spent") == spent
   expect fils_at(report, "unclaimed") == spent - books.live(s => s.stage != :proposed)
 
