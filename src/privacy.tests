@@ -57,6 +57,7 @@ test "a donor can't tell that there was more to an expense, which another donor 
       _ = team.enter(Receipt { amount: 500, voucher: "PV-17" })
       other = team.make_claim(2)
       _ = team.withdraw(other, 1, 7)
+      expect team.refund(2, 3).status() == 200
       south.accept(other, 1)
     },
   )

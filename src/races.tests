@@ -74,3 +74,23 @@ test "program staff can't void an expense as its line is being disallowed" {
     expect team.shares(1) == "100.000 disallowed on 1, 100.000 proposed on 2"
   })
 }
+
+test "refunded money is never claimed" {
+  set_time_limit(5m)
+  with_a_proposal(team => {
+    (refunded, made) = race(() => team.refund(1, 30), () => team.submit(1))
+    expect made.status() == 201
+    expect "{refunded.status()}: {team.shares(1)}" is "200: 70.000 submitted on 1"
+      | "409: 100.000 submitted on 1"
+  })
+}
+
+test "program staff can't void an expense as it's being refunded" {
+  set_time_limit(5m)
+  with_a_proposal(team => {
+    (refunded, voided) =
+      race(() => team.refund(1, 30), () => team.program.post("/expenses/1/void", ""))
+    expect "{refunded.status()} {voided.status()}: {team.shares(1)}" is "409 200: "
+      | "200 403: 70.000 proposed on 1"
+  })
+}

@@ -135,6 +135,17 @@ def credits_at_once(program, finance, donor):
     assert call(donor, "GET", path)["due"] == 0
 
 
+def refunds_at_once(program, finance):
+    """Each expense has room for three of the eight refunds that are sent for it."""
+    grant = add_grant(finance, "Refunded", "2020-12-31", {"rent": 20_000})["id"]
+    paths = [f"/expenses/{spend(program, 'rent', 1000)['id']}" for _ in range(20)]
+    statuses = timed("refunds", lambda: at_once(160, lambda i: send(
+        finance, "POST", f"{paths[i // 8]}/refund", {"amount": 300}, i)[0]))
+    assert sorted(statuses) == 60 * [200] + 100 * [409], statuses
+    assert [call(finance, "GET", path)["refunded"] for path in paths] == 20 * [900]
+    assert call(finance, "GET", f"/grants/{grant}")["budget_lines"][0]["unspent"] == 18_000
+
+
 def long_claim(program, finance):
     """A backlog that's too large to claim, and then the largest claim, which takes seconds, while
     staff go on entering expenses on the same grant."""
@@ -189,6 +200,8 @@ def largest_requests(program, finance):
     shares = [{"budget_line_id": line["id"], "amount": 1} for line in grant["budget_lines"][:1700]]
     timed("largest division", lambda: call(
         finance, "PUT", f"/expenses/{expense}/proposal", {"shares": shares}, 409))
+    refunded = call(finance, "POST", f"/expenses/{expense}/refund", {"amount": LARGEST})
+    assert (refunded["refunded"], refunded["shares"]) == (LARGEST, []), refunded
 
 
 def main():
@@ -206,6 +219,7 @@ def main():
         claims_at_once(program, finance)
         vouchers_at_once(program)
         credits_at_once(program, finance, donor)
+        refunds_at_once(program, finance)
         long_claim(program, finance)
         largest_requests(program, finance)
     finally:
