@@ -36,6 +36,15 @@ fn record_refund(finance: May<ManageMoney>, edit tx: Tx, id: Int, refund: Refund
 type Refusal = already_void | over_cost | claimed
 
 fn refusal(balance: ExpenseBalance, refund: Price) -> Refusal? {
+  spec entered = balance.expense.value
+  spec refunds = entered.refunded.units + refund.units
+  claim (result == :already_void) == (entered.voided_by is not none)
+  claim (result == :over_cost) == (entered.voided_by is none and refunds > entered.amount.units)
+
+  // The office never gets back more than it paid, from its supplier and its donors together.
+  claim (result is none)
+    == (entered.voided_by is none and refunds + balance.claimed.units <= entered.amount.units)
+
   expense = balance.expense.value
   cost_after = expense.amount - expense.refunded - refund
   if expense.voided_by is not none { return :already_void }
@@ -77,12 +86,45 @@ fn cut_proposals(edit tx: Tx, books: Books, expense_id: Int, wanted: Price) {
   }
 }
 
+spec fn total_cut(made: [Cut]) -> Int { made.sum(cut => cut.amount.units) }
+
+spec fn total_proposed(proposals: [Proposal]) -> Int {
+  proposals.sum(proposal => proposal.amount.units)
+}
+
+spec fn is_removed(proposal: Proposal, made: [Cut]) -> Bool {
+  any cut in made { cut.proposal == proposal and cut.amount == proposal.amount }
+}
+
+spec fn goes_before(first: Proposal, second: Proposal) -> Bool {
+  first.ends_on > second.ends_on
+    or (first.ends_on == second.ends_on and first.grant_id > second.grant_id)
+}
+
 // Takes `wanted` off the proposals, beginning with the grant that ends last. Of two that end on the
 // same day, the newer grant goes first.
 fn cuts(wanted: Price, proposals: [Proposal]) -> List<Cut> {
+  claim total_cut(result) == min(wanted.units, total_proposed(proposals))
+  claim every cut in result {
+    proposals.has(cut.proposal) and cut.amount <= cut.proposal.amount
+  }
+
+  // Money that would lapse sooner isn't given up while a later grant still has a proposal.
+  claim every cut in result {
+    every other in proposals {
+      if goes_before(other, cut.proposal) { is_removed(other, result) }
+    }
+  }
+
   in_order = proposals.sorted_by(proposal => (proposal.ends_on, proposal.grant_id))
   var made = List<Cut>(), left: Amount = wanted
-  for proposal in reverse in_order {
+  for at, proposal in reverse in_order {
+    invariant total_cut(made) + left.units == wanted.units
+    invariant total_cut(made) == min(wanted.units, total_proposed(in_order[at..]))
+    invariant every done in in_order[at..] {
+      if left > 0 { is_removed(done, made) }
+    }
+
     amount = min(left, proposal.amount)
     if amount > 0 {
       made.push(Cut { proposal, amount })
