@@ -24,3 +24,42 @@ The limit that README.md names is real. With 200 grants of 16,000 locations each
 - 30 grants of 8,000 budget lines each. The report on lapsing money still answered, in 14 s.
 
 Upgrading from an older build, and two copies on one database under load, weren't tried.
+
+## 2027-01-08, at 3c51888
+A second review of the same code, which looked where the first didn't. **One bug found.**
+
+### Bug: a write that's repeated the next day is done twice
+**Input.** Start with Winter and Camps as in README.md. Program staff enter 300 of water at azraq with no voucher, under `Idempotency-Key: entry`. The same request is sent again 25 hours later, as by a laptop that lost the reply and was then offline. Finance claims Winter.
+
+**The right answer** is one expense, and 321 due. README.md says that a write that's repeated with the same key "is done once, except that a token is always new". Neither it nor NOTES.md gives a time limit.
+
+**What it did.** A repeat after 23 hours got expense 1 back. The one after 25 hours got 201 with a new expense, and no warning. The claim had two lines and 642 due, for one payment of 300.
+
+The same happened to two writes that can't be undone, each repeated after 25 hours on the ticket's expense of 1,000:
+- A refund of 100 got 200 again, and left `refunded` at 200.
+- A disallowance of 100 from Winter's line left `cost_disallowed` at 200, and 428 due where 535 is right.
+
+These were seen in scenes, which run the real server on a simulated clock.
+
+### For the owner to decide
+The first review's five questions are still open.
+
+6. **Should a write be refused if it's sent something that it doesn't read?** An unknown field in a body gets 400, but only on a route that takes a body. Other routes ignore theirs, and an unknown name in a query string is ignored too. Each of these succeeded, on 1,000 of water spent on 2026-12-15:
+   - Accepting with `{"amount": 100}` accepted the whole line of 600.
+   - Voiding with `{"amount": 100}` voided the whole expense.
+   - `POST /grants/1/claims?through=2026-11-30` with `{}` claimed the December cost.
+   - Disallowing with `?amount=100` and a reason disallowed all 600.
+   - A division by hand that was sent by `POST`, and not `PUT`, got the service's own division.
+
+README.md is slightly off in saying that reads only wait once writes have all 16 of a copy's connections. They waited at 14, with one large claim and 13 entries behind it, for the 5 s that the claim had left. The other copy answered at once. That's the server library's way of holding off callers, so it isn't counted as a bug.
+
+### What was tried
+- Upgrading from each of five earlier builds (bce6702, ee452c3, 353dffc, 3094e16 and e2eeb8d), and through all of them in turn, with 500 random requests on each and two copies starting at once. Balances, claims and reports were unchanged, keys still worked, and no older build would start again.
+- Killing the server 40 times as it started an upgrade. Then a dump and restore, after which the books were the same and the database still refused an overspent budget line.
+- Two copies with 32 callers making every kind of change to the books, and again while copies were killed or frozen and their database connections were cut. With retries by key, the stored expenses, claims, credits and refunds matched the replies exactly.
+- Seven claims of 20,000 lines at once. Five were made, and two got 503 after 30 s, as did an entry behind them. Retries left one claim on each grant.
+- 300,000 expenses on 200 grants, with 1,995 claims. The upgrade from 3094e16 took 8 s, and every request that was then tried took under 1 s. A claim of 19,000 on a grant that Postgres had no statistics for took 5 s.
+- One expense divided among 3,000 grants, and 3,001 credits on one line.
+- Odd keys, one key from two accounts, a repeat after its shares were replaced, a body that stalls, and the reports on either side of midnight in Jordan as a grant ends.
+
+A failover to a standby, a pooler, and any Postgres but 15 weren't tried. README.md's list of what's proved wasn't checked again.
