@@ -1,7 +1,7 @@
 # Notes
 
 ## Open questions
-- What should a refund do when it's more than is unfunded and proposed, so that it reaches cost that's on a claim? The ticket doesn't say, and just recording it would leave donors charged more than the expense cost, against rule 1. For now it gets 409 `claimed`, and finance first withdraws the difference from a line. The service could withdraw by itself, but would need a rule for which donor is credited, and a reason to show them.
+None.
 
 ## Rules that must always hold
 1. An expense's live cost and proposals never add up to more than it cost, which is its amount less its refunds. A line's live cost is its cost less its credits, which are what its donor has disallowed and what finance has withdrawn.
@@ -38,7 +38,6 @@
 - A new grant, or money that comes free, doesn't move other expenses' proposals or fund them by itself. Finance asks for a new proposal.
 - An expense can't be edited, though it may be refunded. One that's wrong is voided and entered again, which is refused while any of its lines has live cost.
 - A void expense still shows what was refunded of it, but neither its amount nor its refunds count as spent.
-- Only the total of an expense's refunds is kept, and not each one's amount, author or time.
 - An amendment is refused if it would exclude, or leave no budget for, a cost that's proposed or live on a claim. A new overhead rate applies only to later claims.
 - The report on lapsing money leaves out a grant that has ended or is fully claimed. What's still proposed on one that has ended is in the report on unclaimed spending.
 
@@ -52,3 +51,7 @@
 - The time that a reply takes needn't be hidden.
 - A grant's locations and budget lines have no limit but a request's size.
 - There's no last day for claiming, for now. A cost from inside a grant's dates can be proposed and claimed after the grant has ended.
+- A refund that reaches claimed cost gets 409 `claimed`, so that finance chooses which donor is credited.
+- Only the total of an expense's refunds is kept, and not each one's amount, author or time.
+- A voucher is optional.
+- A wholly withdrawn line is final. Its donor can disallow the cost if it's claimed again.
