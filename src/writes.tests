@@ -1,0 +1,95 @@
+// What has to hold of every route that writes.
+import json
+import sql
+import server/scenarios { Reply, TestClient, kill, move_clock, served_routes, start, wait }
+import server/test_db
+import ./office { Terms, admin, is_conflict, trucking, winter, with_winter_and_camps }
+
+with scenarios
+
+// A request that succeeds. Its body is empty if its route takes none.
+data Write { caller: TestClient, method: Text, route: Text, id: Int, body: Text }
+
+fn write(caller: TestClient, method: Str, route: Str, id: Int = 1, body: Str = "") -> Write {
+  Write { caller, method, route, id, body }
+}
+
+fn Write.send(self) -> Reply {
+  @caller.call(@method, @route.replace(":id", "{@id}").replace(":number", "1"), @body)
+}
+
+fn Write.with_key(self, key: Str) -> Write {
+  Write { ..self, caller: @caller.with_header("idempotency-key", key) }
+}
+
+// The scene gets one write for each route, to send in order.
+fn with_every_write(scene: fn([Write])) {
+  with_winter_and_camps(team => {
+    _ = team.enter(trucking("PV-17"))
+    made = team.make_claim(winter)
+    objection = `{"reason":"No receipt","amount":100}`
+    writes = [
+      write(admin(), "POST", "/accounts", body: `{"name":"Omar","role":"program"}`),
+      write(admin(), "POST", "/accounts/:id/token", 6),
+      write(admin(), "DELETE", "/accounts/:id/token", 6),
+      write(admin(), "POST", "/donors", body: `{"name":"South"}`),
+      write(team.finance, "POST", "/grants", body: json.encode(Terms { name: "Wells" })),
+      write(team.finance, "PATCH", "/grants/:id", 2, `{"overhead_percent":5}`),
+      write(team.program, "POST", "/expenses", body: json.encode(trucking(none))),
+      write(team.finance, "POST", "/expenses/:id/refund", 2, `{"amount":100}`),
+      write(team.finance, "PUT", "/expenses/:id/proposal", 2, `{"shares":[]}`),
+      write(team.finance, "POST", "/expenses/:id/proposal", 2),
+      write(team.finance, "POST", "/expenses/:id/void", 2),
+      write(team.finance, "POST", "/grants/:id/claims", 2, `{}`),
+      write(team.north.client, "POST", "/claims/:id/lines/:number/accept", made),
+      write(team.north.client, "POST", "/claims/:id/lines/:number/disallow", made, objection),
+      write(team.finance, "POST", "/claims/:id/lines/:number/withdraw", made, objection),
+    ]
+
+    served = served_routes().filter(((method, _)) => method != "GET")
+    expect served.map(((method, route)) => "{method} {route}").sorted()
+      == writes.map(listed => "{listed.method} {listed.route}").sorted()
+    scene(writes)
+  })
+}
+
+// Every row of the office's own tables.
+fn stored() -> List<List<Text?>> {
+  tables: List<Sql> = [
+    "account", "donor", "donor_grant", "budget_line", "expense", "share", "claim", "credit",
+  ]
+  tables.flat_map(name => test_db.rows("select {name}::text from {name} order by 1"))
+}
+
+type Hours = Int where 0 <= it <= 1_000_000
+
+test "every write is done once, however late it's repeated" (delay: Hours, restarts: Bool) {
+  set_time_limit(5m)
+  with_every_write(writes => {
+    for index, unkeyed in writes {
+      request = unkeyed.with_key("write {index}")
+      first = request.send()
+      expect first.status() < 300
+      before = stored()
+
+      move_clock(1h * delay)
+      if restarts {
+        kill()
+        start([])
+      }
+
+      wait(2m)  // The server has time to sweep its keys.
+      again = request.send()
+      if request.method == "POST" and request.route == "/accounts/:id/token" {
+        expect again.text_at("token") != first.text_at("token")
+        continue
+      }
+
+      expect (again.status(), again.body) == (first.status(), first.body)
+
+      body: Text = if request.body.is_empty() { `{}` } else { "{request.body} " }
+      expect is_conflict(Write { ..request, body }.send(), "key_reused")
+      expect stored() == before
+    }
+  })
+}
