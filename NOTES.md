@@ -19,6 +19,7 @@ None.
 13. A claim's `due` is its original cost and overhead, less those of its listed credits. A credit is never changed or removed, and a claim's credits are numbered 1, 2, 3 with no gap or repeat.
 14. An expense's refunds never add up to more than its amount, even if they're sent at once, and a refund is never undone.
 15. A refund changes no other expense, and one that's refused changes nothing.
+16. A write that's repeated with its `Idempotency-Key` is done once, however much later, except that a token is always new.
 
 ## Other rules
 - A token that's revoked or replaced stops working at once, even for a request that it had already begun to send.

@@ -606,5 +606,21 @@ pub Migrations is db.Schema {
         """,
     ),
     db_rules.drop("live_cost_fits_its_expense"),
+    // The library forgets an idempotency key at `until_ms`, which it sets a day ahead. This moves
+    // that to the year 9999. It has no setting for this, and a `repeats.key` of
+    // our own wouldn't match the keys that are already stored. Before upgrading Stet, see
+    // `stet doc MIGRATIONS.library`.
+    db.step(
+      "keep_idempotency_keys",
+      """
+        create function keep_idempotency_key() returns trigger language plpgsql as $$
+          begin
+            new.until_ms = 1000 * extract(epoch from date '9999-12-31');
+            return new;
+          end $$;
+        create trigger keep_idempotency_key before insert or update on acted_once
+          for each row execute function keep_idempotency_key()
+        """,
+    ),
   ]
 }

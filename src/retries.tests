@@ -59,3 +59,13 @@ test "a refund, a claim and a credit that are repeated the next day are each mad
     expect team.shares(1) == "600.000 submitted on 1, 400.000 proposed on 2"
   })
 }
+
+test "a repeat whose proposals have been replaced is told that it's done, early or late" {
+  with_winter_and_camps(team => {
+    laptop = with_key(team, "entry")
+    _ = (laptop.enter(trucking(none)), team.propose_again(1))
+    move_clock(each(1s, 25h))
+    expect is_conflict(laptop.enter(trucking(none)), "already_done")
+    expect team.listed("") == [1]
+  })
+}

@@ -80,15 +80,17 @@ test "every write is done once, however late it's repeated" (delay: Hours, resta
 
       wait(2m)  // The server has time to sweep its keys.
       again = request.send()
+      body: Text = if request.body.is_empty() { `{}` } else { "{request.body} " }
+      different = Write { ..request, body }.send()
+      move_clock(1h * -delay)  // A scene's clock can't pass the year 2262.
+
       if request.method == "POST" and request.route == "/accounts/:id/token" {
         expect again.text_at("token") != first.text_at("token")
         continue
       }
 
       expect (again.status(), again.body) == (first.status(), first.body)
-
-      body: Text = if request.body.is_empty() { `{}` } else { "{request.body} " }
-      expect is_conflict(Write { ..request, body }.send(), "key_reused")
+      expect is_conflict(different, "key_reused")
       expect stored() == before
     }
   })
