@@ -199,6 +199,10 @@ pub fn Office.refund(self, expense_id: Int, amount: Jod) -> Reply {
   @finance.post("/expenses/{expense_id}/refund", json.object().put("amount", amount).finish())
 }
 
+pub fn Office.void(self, expense_id: Int) -> Reply {
+  @finance.post("/expenses/{expense_id}/void", "")
+}
+
 // The grants in README.md. Each has one budget line, with the same id.
 pub const winter = 1
 pub const camps = 2

@@ -1,10 +1,11 @@
 // A voucher's number says that two entries are the same payment.
 import json
+import sql
 import tasks
 import server/scenarios
 import ./office {
-  Office, Receipt, add_person, camps, shares_in, trucking, winter, with_office,
-  with_winter_and_camps,
+  Office, Receipt, account_of_donor, add_person, camps, is_conflict, shares_in, trucking, winter,
+  with_office, with_upgraded_server, with_winter_and_camps,
 }
 
 with scenarios
@@ -72,6 +73,32 @@ test "vouchers are compared as names are, whoever enters them and for whatever c
   })
 }
 
+test "invisible characters, another script's digits and dashes don't make a new voucher" {
+  with_winter_and_camps(team => {
+    expect team.enter(trucking("PV-17")).status() == 201
+    for voucher in [
+      "PV-17\u{200f}",
+      "PV-17 \u{200f}",
+      "PV\u{200b}-17",
+      "PV-١٧",
+      "pv-۱۷",
+      "PV\u{2013}17",
+    ] {
+      expect is_conflict(team.enter(trucking(voucher)), "voucher_taken")
+    }
+
+    for voucher in ["PV-017", "PV17"] { expect team.enter(trucking(voucher)).status() == 201 }
+  })
+}
+
+test "a voucher needs something that can be seen" {
+  with_office(team => {
+    for voucher in ["\u{200f}", " \u{200b}", "\u{ad} \u{3164}"] {
+      expect team.enter(trucking(voucher)).status() == 400
+    }
+  })
+}
+
 test "of eight entries of a voucher at once, one is saved" {
   with_winter_and_camps(team => {
     replies = tasks.map_index(8, _ => team.enter(trucking("PV-19")))
@@ -123,6 +150,15 @@ test "a cost that's entered again is kept from each grant that has rejected it" 
   })
 }
 
+test "a rejected voucher is kept from the grant when it's pasted in from Arabic text" {
+  with_a_rejected_voucher(team => {
+    again = team.enter(trucking("PV-١٧\u{200f}"))
+    expect again.text_at("voucher") == "PV-١٧\u{200f}"
+    expect shares_in(again) == "1000.000 proposed on {camps}"
+    expect shares_in(team.propose_again(2)) == "1000.000 proposed on {camps}"
+  })
+}
+
 test "a rejected voucher is kept from the grant in another place and category too" {
   with_a_rejected_voucher(team => {
     expect team.finance.patch("/grants/{winter}", `{"budget":{"food":2000}}`).status() == 200
@@ -150,5 +186,65 @@ test "program staff may void a later entry that has no line, and its voucher sta
       expect shares_in(team.enter(trucking("PV-17"))) == "1000.000 proposed on {camps}"
       expect team.program.post("/expenses/{id}/void", "").status() == 200
     }
+  })
+}
+
+// ## Vouchers that were stored when they were compared as names are
+
+const steps_with_old_keys = 75
+
+// Each of `expenses` is a voucher, its old key, its refunds and who voided it. It's for 100, which
+// is proposed to Winter unless it's void.
+pub fn with_old_vouchers(expenses: Sql, scene: fn(Office)) {
+  rows: Sql = """
+    insert into donor (name) values ('North');
+    insert into donor_grant (donor_id, name, starts_on, ends_on, locations, overhead_percent)
+    values (1, 'Winter', '2026-10-01', '2027-03-31', array['azraq'], 7),
+      (1, 'Camps', '2026-01-01', '2027-12-31', array['azraq'], 10);
+    insert into budget_line (grant_id, category, budget) values (1, 'water', 600), (2, 'water', 5000);
+    insert into expense (spent_on, location, category, amount, description, entered_by,
+      voucher, voucher_key, refunded, voided_by)
+    select '2026-12-15', 'azraq', 'water', 100, 'Trucking', 1, voucher, key, refunded, voider::bigint
+    from (values {expenses}) stored (voucher, key, refunded, voider);
+    insert into share (expense_id, grant_id, budget_line_id, amount, status)
+    select id, 1, 1, amount, 'proposed' from expense where voided_by is null
+    """
+
+  with_upgraded_server(steps_with_old_keys, rows, () => {
+    scene(Office {
+      program: add_person("program"),
+      finance: add_person("finance"),
+      director: add_person("director"),
+      north: account_of_donor(1, "North"),
+    })
+  })
+}
+
+pub const old_twins: Sql = "('PV-17', 'pv-17', 0, null), ('PV-١٧', 'pv-١٧', 0, null)"
+
+test "two stored vouchers that now match are both claimed, and a new entry answers to both" {
+  with_old_vouchers(old_twins, team => {
+    receipt = Receipt { ..trucking("PV-17"), amount: 100 }
+    made = team.make_claim(winter)
+    expect team.due(made) == "214.000"
+    expect team.enter(receipt).text_at("error") == "Expense 1 already has that voucher."
+
+    expect team.withdraw(made, 1).status() == 200 and team.void(1).status() == 200
+    refused = team.enter(receipt)
+    expect is_conflict(refused, "voucher_taken")
+    expect refused.text_at("error") == "Expense 2 already has that voucher."
+
+    expect team.north.disallow(made, 2).status() == 200 and team.void(2).status() == 200
+    expect shares_in(team.enter(receipt)) == "100.000 proposed on {camps}"
+  })
+}
+
+test "a disallowance of one stored voucher doesn't touch another that now matches it" {
+  (rejected, other) = each((1, 2), (2, 1))
+  with_old_vouchers(old_twins, team => {
+    made = team.submit(winter, "\{\"expense_ids\":[{rejected}]\}").int_at("id")
+    expect team.north.disallow(made, 1).status() == 200 and team.void(rejected).status() == 200
+    expect shares_in(team.propose_again(other)) == "100.000 proposed on {winter}"
+    expect team.due(team.make_claim(winter)) == "107.000"
   })
 }
