@@ -11,12 +11,14 @@ pub fn date(day: Int) -> Text {
   "{Date.of(2027, 2, 26)?.plus_days(day) else panic("that's a date")}"
 }
 
-// A voucher is typed in one of three ways, by its expense's position.
+// A voucher is typed in one of five ways, by its expense's position.
 pub fn typed_voucher(number: Int, expense: Int) -> Text {
-  match expense % 3 {
+  match expense % 5 {
     0 => "PV-{number}"
     1 => " pv-{number}"
-    else => "Pv-{number} "
+    2 => "Pv-{number} "
+    3 => "PV\u{2013}{number} \u{200f}"
+    else => "P\u{200b}V-{"٠١٢٣٤٥٦٧".char_list()[number]}"
   }
 }
 

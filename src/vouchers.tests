@@ -1,7 +1,9 @@
 // A voucher's number says that two entries are the same payment.
 import json
+import sim
 import sql
 import tasks
+import unicode
 import server/scenarios
 import ./office {
   Office, Receipt, account_of_donor, add_person, camps, is_conflict, shares_in, trucking, winter,
@@ -185,6 +187,78 @@ test "program staff may void a later entry that has no line, and its voucher sta
     for id in 2..=4 {
       expect shares_in(team.enter(trucking("PV-17"))) == "1000.000 proposed on {camps}"
       expect team.program.post("/expenses/{id}/void", "").status() == 200
+    }
+  })
+}
+
+// ## Any way of typing a voucher
+
+type Digit = Int where 0 <= it <= 9
+type Symbol = letter | accented_letter | hyphen | digit(Digit)
+type Meaning = List<Symbol> where 1 <= it.size <= 5
+
+fn chars_with(property: Str) -> List<Char> {
+  ranges = unicode.property_ranges(property) else panic("that's a property")
+  var found = List<Char>()
+  for range in ranges.chunks(2) {
+    for code in range[0]..=range[1] { found.push(Char.of(u32(code)) else panic("that's a Char")) }
+  }
+
+  found
+}
+
+const invisibles: List<Char> = chars_with("Default_Ignorable_Code_Point")
+const digits: List<Char> = chars_with("Nd")  // Each script has 0 to 9 in a row.
+
+fn maybe_invisible() -> Text {
+  if Sim.below(2) == 0 { "" } else { "{sim.one_of(invisibles)}" }
+}
+
+fn margin() -> Text {
+  "{maybe_invisible()}{sim.one_of(["", " ", "\u{a0}"])}{maybe_invisible()}"
+}
+
+fn Symbol.typed(self) -> Text {
+  match self {
+    :letter => sim.one_of(["c", "C"])
+    :accented_letter => if Sim.below(2) == 0 { "ç" } else { "C{maybe_invisible()}\u{327}" }
+    :hyphen => sim.one_of([
+      "-",
+      "\u{2010}",
+      "\u{2011}",
+      "\u{2012}",
+      "\u{2013}",
+      "\u{2014}",
+      "\u{2015}",
+      "\u{2212}",
+    ])
+    :digit(value) => "{digits[10 * Sim.below(digits.size / 10) + value]}"
+  }
+}
+
+fn typed(meaning: Meaning) -> Text {
+  margin() + meaning.map(symbol => symbol.typed() + maybe_invisible()).join("") + margin()
+}
+
+test "two entries are one cost just when their vouchers mean the same" (
+  meaning: Meaning,
+  other: Meaning,
+) {
+  set_time_limit(5m)
+  with_winter_and_camps(team => {
+    expect team.enter(trucking(typed(meaning))).status() == 201
+    for _ in 0..10 {
+      expect is_conflict(team.enter(trucking(typed(meaning))), "voucher_taken")
+    }
+
+    expect team.north.disallow(team.make_claim(winter), 1).status() == 200
+    expect team.void(1).status() == 200
+    expect shares_in(team.enter(trucking(typed(meaning)))) == "1000.000 proposed on {camps}"
+    expect is_conflict(team.divide(2, [(winter, 1)]), "already_disallowed")
+
+    if other != meaning {
+      expect shares_in(team.enter(trucking(typed(other))))
+        == "600.000 proposed on {winter}, 400.000 proposed on {camps}"
     }
   })
 }
