@@ -20,6 +20,7 @@ None.
 14. An expense's refunds never add up to more than its amount, even if they're sent at once, and a refund is never undone.
 15. A refund changes no other expense, and one that's refused changes nothing.
 16. A write that's repeated with its `Idempotency-Key` is done once, however much later, except that a token is always new.
+17. A new entry can't get round a voucher's expense or its disallowances by invisible characters, another script's digits or a dash that counts as a hyphen, however old that expense is. Expenses that were stored with different vouchers before this rule stay separate costs from each other, in rules 10 and 11 too.
 
 ## Other rules
 - A token that's revoked or replaced stops working at once, even for a request that it had already begun to send.

@@ -8,6 +8,7 @@ limits src/main.stet
   // One file says which rows a statement can reach.
   only src/access may use server/tables
   only src/decisions may use src/access.books_for_offer
+  only src/vouchers may use src/access.books_for_upgrade
   nobody may use db.unchecked
 
   // A route that saves is a `change`, so it runs in the transaction that admitted its caller.

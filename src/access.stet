@@ -102,7 +102,7 @@ pub May<J: Job> is verbs.Caller<Bearer> {
   checks = Role.all.filter(role => not J.roles.has(role)).map(role => role.name)
 
   fn admit(take by: SignedIn<Bearer>, _given: (), edit tx: Tx) -> May<J> {
-    // Only a `May` reaches the tables, so no write reads them while another is running.
+    // A route only reaches the tables by a `May`, so no write reads them while another is running.
     claim if succeeds { Tx.lock returned _ }
 
     // A token may be revoked during that wait.
@@ -231,6 +231,13 @@ pub fn May.books<J: Job>(self) -> Books {
 // A rejected cost is offered to other grants during its donor's request. package.stet lets only
 // decisions.stet call this.
 pub fn books_for_offer(_: May<DecideClaims>) -> Books { Books {} }
+
+// For finishing a migration at startup, when there's no caller. It takes its turn as any write
+// does.
+pub fn books_for_upgrade(edit tx: Tx) -> Books {
+  take_turn(edit tx)
+  Books {}
+}
 
 pub fn Books.donors(self) -> Table<Donors> { Donors.rows() }
 pub fn Books.grants(self) -> Table<Grants> { Grants.rows() }

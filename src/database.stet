@@ -622,5 +622,55 @@ pub Migrations is db.Schema {
           for each row execute function keep_idempotency_key()
         """,
     ),
+    // Until now a voucher's key was made as a name's is. Those old keys stay, since they say which
+    // of their expenses are one cost. Later entries are compared with `remade_key`, which
+    // `vouchers.remake_old_keys` fills in.
+    db.step(
+      "add_remade_key",
+      """
+        alter table expense
+          add column has_old_key boolean not null default true,
+          add column remade_key text;
+        create index expense_by_remade_key on expense (remade_key) where remade_key is not null;
+        create index key_to_remake on expense (id)
+          where voucher is not null and has_old_key and remade_key is null
+        """,
+    ).block_rollback(),
+    // So an older build that's still serving can't enter a voucher.
+    db_rules.on_insert(
+      "new_voucher_has_no_old_key",
+      "expense",
+      "new.voucher is null or not new.has_old_key",
+    ),
+    db_rules.on_update(
+      "old_key_is_remade_once",
+      "expense",
+      """
+        new.has_old_key = old.has_old_key
+          and (old.remade_key is null or new.remade_key = old.remade_key)
+        """,
+    ),
+    // These two extend `one_expense_per_voucher` and `disallowed_voucher_goes_elsewhere`.
+    db_rules.always(
+      "old_voucher_is_taken_until_void",
+      "expense",
+      """
+        has_old_key or voided_by is not null or not exists (
+          select 1 from expense other
+          where other.remade_key = expense.voucher_key and other.voided_by is null)
+        """,
+    ),
+    db_rules.on_insert(
+      "disallowed_old_voucher_goes_elsewhere",
+      "share",
+      """
+        not exists (
+          select 1 from expense, expense other, share rejected
+          where expense.id = new.expense_id and not expense.has_old_key
+            and other.remade_key = expense.voucher_key
+            and rejected.expense_id = other.id and rejected.grant_id = new.grant_id
+            and rejected.cost_disallowed > 0)
+        """,
+    ),
   ]
 }

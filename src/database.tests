@@ -4,7 +4,8 @@ import server/db { Db }
 import server/scenarios
 import server/test_db
 import ./office {
-  Office, Receipt, Terms, add_person, new_donor, water, with_office, with_upgraded_server,
+  Office, Receipt, Terms, add_person, new_donor, old_twins, water, with_office, with_old_vouchers,
+  with_upgraded_server,
 }
 
 with scenarios
@@ -446,11 +447,12 @@ test "the database refuses to claim a rejected cost from the same grant in one s
   })
 }
 
-fn entering(voucher: Sql, key: Sql) -> Sql {
+fn entering(voucher: Sql, key: Sql, has_old_key: Sql = "false") -> Sql {
   """
     insert into expense
-      (spent_on, location, category, amount, description, voucher, voucher_key, entered_by)
-    values ('2027-02-15', 'azraq', 'water', 60, 'Trucking', {voucher}, {key}, 1)
+      (spent_on, location, category, amount, description, voucher, voucher_key, has_old_key,
+        entered_by)
+    values ('2027-02-15', 'azraq', 'water', 60, 'Trucking', {voucher}, {key}, {has_old_key}, 1)
     """
 }
 
@@ -508,6 +510,35 @@ test "the database keeps a voucher's cost from the grant that disallowed it" {
     expect_broken(
       "share_keeps_its_expense_and_grant",
       "update share set expense_id = 2 where expense_id = 3",
+    )
+  })
+}
+
+test "the database holds a new entry to the vouchers that have old keys" {
+  with_old_vouchers(old_twins, team => {
+    expect_broken(
+      "new_voucher_has_no_old_key",
+      entering("'PV-9'", "'pv-9'", has_old_key: "default"),
+    )
+    expect_broken("old_key_is_remade_once", "update expense set remade_key = null")
+    expect_broken("old_key_is_remade_once", "update expense set has_old_key = false where id = 2")
+
+    expect team.void(1).status() == 200
+    expect_broken("old_voucher_is_taken_until_void", entering("'PV-17'", "'pv-17'"))
+
+    expect team.north.disallow(team.make_claim(1), 1).status() == 200
+    expect team.void(2).status() == 200
+    expect_allowed(entering("'PV-17'", "'pv-17'"))
+    expect_broken(
+      "old_voucher_is_taken_until_void",
+      "update expense set voided_by = null where id = 2",
+    )
+    expect_broken(
+      "disallowed_old_voucher_goes_elsewhere",
+      """
+        insert into share (expense_id, grant_id, budget_line_id, amount, status)
+        select max(id), 1, 1, 60, 'proposed' from expense
+        """,
     )
   })
 }

@@ -4,7 +4,6 @@ import format
 import json { Json }
 import sql { Row }
 import time { Date }
-import unicode
 import server/db { Page, Tx }
 import server/http { Created }
 import server/row
@@ -14,9 +13,10 @@ import ./access { Bearer, Books, EnterExpenses, Expenses, May, ReadBooks, VoidEx
 import ./balances { ExpenseBalance }
 import ./calendar
 import ./eligibility { Cost }
-import ./fields { Code, Paging, Remark, Voucher }
+import ./fields { Code, Paging, Remark }
 import ./money { Amount, Price }
 import ./shares { Share }
+import ./vouchers { Voucher }
 
 pub fn add_routes(edit router: http.Router<Bearer>) {
   router.change("POST /expenses", enter_expense)
@@ -106,27 +106,20 @@ data NewExpense is Json {
 fn enter_expense(staff: May<EnterExpenses>, edit tx: Tx, new: NewExpense) -> Created<ExpenseView> {
   books = staff.books()
   error.check(new.spent_on <= calendar.today(), "An expense can't be dated after today.")
-  voucher_key = new.voucher.map(voucher => unicode.name_key(voucher))
-  if voucher_key is some(key) { check_voucher_is_free(edit tx, books, key) }
+  voucher_key = new.voucher.map(voucher => vouchers.key(voucher))
+  if voucher_key is some(key) { vouchers.check_is_free(edit tx, books, key) }
 
   expense = row.required(tx.execute_one<Expense>("""
     insert into {books.expenses()}
-      (spent_on, location, category, amount, description, voucher, voucher_key, entered_by)
+      (spent_on, location, category, amount, description, voucher, voucher_key, has_old_key,
+        entered_by)
     values ({new.spent_on}, {new.location}, {new.category}, {new.amount}, {new.description},
-      {new.voucher}, {voucher_key}, {staff.account_id})
+      {new.voucher}, {voucher_key}, false, {staff.account_id})
     returning *
     """))
 
   shares.propose(edit tx, books, expense, expense.amount)
   Created(view(edit tx, books, expense))
-}
-
-fn check_voucher_is_free(edit tx: Tx, books: Books, key: Str) {
-  holder =
-    tx.one<Int>("select id from {books.expenses()} where voucher_key = {key} and voided_by is null")
-  if holder is some(id) {
-    fail error.conflict("Expense {id} already has that voucher.", "voucher_taken")
-  }
 }
 
 // For one that was entered by mistake. It stays in the books, with nothing left to fund.

@@ -11,10 +11,6 @@ pub fn is_taken(name: Name, names: [Text]) -> Bool {
   names.any(other => unicode.name_key(other) == key)
 }
 
-// The number of a payment's voucher, which tells the service that two entries are the same cost.
-pub type Voucher = Text
-  where not it.is_blank() and it.char_count() <= 64, "must have 1 to 64 characters"
-
 pub type Remark = Text
   where not it.is_blank() and it.char_count() <= 2000, "must have 1 to 2000 characters"
 

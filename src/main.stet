@@ -22,6 +22,7 @@ import ./credits
 import ./expenses
 import ./grants
 import ./donors
+import ./vouchers
 
 // Only a disallowance opens the office's books during a donor's request.
 claim never uses access.books_for_offer except [decisions.disallow]
@@ -31,6 +32,8 @@ claim never uses decisions.credit except [decisions.disallow, decisions.withdraw
 claim never uses credits.add except [decisions.credit]
 
 fn add_routes(edit router: http.Router<Bearer>) {
+  claim never uses access.books_for_upgrade
+
   accounts.add_routes(edit router)
   donors.add_routes(edit router)
   grants.add_routes(edit router)
@@ -64,6 +67,7 @@ fn main() {
   // when it commits. If they were serializable instead, a long one would lose to every short one.
   var opened = db.open_from_settings(db.all_read_committed())
   opened.migrate<database.Migrations>()
+  with Db = opened { vouchers.remake_old_keys() }
 
   // Up to four cores serve requests. They share what's created above, and the database's
   // connections. Each has its own copy of anything that's created inside this call.

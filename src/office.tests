@@ -231,3 +231,34 @@ pub fn with_winter_and_camps(scene: fn(Office)) {
 pub fn trucking(voucher: Text?) -> Receipt {
   Receipt { amount: 1000, spent_on: "2026-12-15", voucher }
 }
+
+const steps_with_old_keys = 75
+
+// Each of `expenses` is a voucher, its old key, its refunds and who voided it. It's for 100, which
+// is proposed to Winter unless it's void.
+pub fn with_old_vouchers(expenses: Sql, scene: fn(Office)) {
+  rows: Sql = """
+    insert into donor (name) values ('North');
+    insert into donor_grant (donor_id, name, starts_on, ends_on, locations, overhead_percent)
+    values (1, 'Winter', '2026-10-01', '2027-03-31', array['azraq'], 7),
+      (1, 'Camps', '2026-01-01', '2027-12-31', array['azraq'], 10);
+    insert into budget_line (grant_id, category, budget) values (1, 'water', 600), (2, 'water', 5000);
+    insert into expense (spent_on, location, category, amount, description, entered_by,
+      voucher, voucher_key, refunded, voided_by)
+    select '2026-12-15', 'azraq', 'water', 100, 'Trucking', 1, voucher, key, refunded, voider::bigint
+    from (values {expenses}) stored (voucher, key, refunded, voider);
+    insert into share (expense_id, grant_id, budget_line_id, amount, status)
+    select id, 1, 1, amount, 'proposed' from expense where voided_by is null
+    """
+
+  with_upgraded_server(steps_with_old_keys, rows, () => {
+    scene(Office {
+      program: add_person("program"),
+      finance: add_person("finance"),
+      director: add_person("director"),
+      north: account_of_donor(1, "North"),
+    })
+  })
+}
+
+pub const old_twins: Sql = "('PV-17', 'pv-17', 0, null), ('PV-١٧', 'pv-١٧', 0, null)"

@@ -12,6 +12,7 @@ import ./division { Part }
 import ./eligibility { Source, may_pay }
 import ./expenses { Expense }
 import ./money { Amount, Price }
+import ./vouchers
 
 pub type Status = proposed | submitted | accepted | disallowed | withdrawn
 pub Status is Json
@@ -42,18 +43,15 @@ pub fn of_expense(edit tx: Tx, books: Books, expense: Expense) -> List<Share> {
 // Every budget line, as this expense finds it. A grant that has disallowed any expense with the
 // same voucher counts as having disallowed this one.
 pub fn sources(books: Books, expense: Expense) -> sql.Rows<Source> {
-  same_cost = books.expenses().where("""
-    id = {expense.id} or voucher_key = (
-      select expense.voucher_key from {books.expenses()} where expense.id = {expense.id})
-    """)
-
   """
     select line.id as budget_line_id, line.grant_id, donor_grant.starts_on, donor_grant.ends_on,
       donor_grant.locations, line.category, line.unspent as room,
       line.grant_id in (
         select share.grant_id
-        from {same_cost} join {books.shares()} on share.expense_id = expense.id
-        where share.cost_disallowed > 0) as has_disallowed
+        from {books.expenses()}
+        join {books.expenses()} other on other.id = expense.id or {vouchers.is_shared_with_other}
+        join {books.shares()} on share.expense_id = other.id
+        where expense.id = {expense.id} and share.cost_disallowed > 0) as has_disallowed
     from {balances.of_budget_lines(books)} line
     join {books.grants()} on donor_grant.id = line.grant_id
     """

@@ -1,13 +1,11 @@
 // A voucher's number says that two entries are the same payment.
 import json
 import sim
-import sql
 import tasks
-import unicode
 import server/scenarios
 import ./office {
-  Office, Receipt, account_of_donor, add_person, camps, is_conflict, shares_in, trucking, winter,
-  with_office, with_upgraded_server, with_winter_and_camps,
+  Office, Receipt, add_person, camps, is_conflict, shares_in, trucking, winter, with_office,
+  old_twins, with_old_vouchers, with_winter_and_camps,
 }
 
 with scenarios
@@ -263,38 +261,35 @@ test "two entries are one cost just when their vouchers mean the same" (
   })
 }
 
-// ## Vouchers that were stored when they were compared as names are
+test "a key drops every invisible character, and reads every digit" {
+  for char in invisibles {
+    expect key("{char} C{char}\u{327}{char}1 {char}") == key("ç1")
+  }
 
-const steps_with_old_keys = 75
-
-// Each of `expenses` is a voucher, its old key, its refunds and who voided it. It's for 100, which
-// is proposed to Winter unless it's void.
-pub fn with_old_vouchers(expenses: Sql, scene: fn(Office)) {
-  rows: Sql = """
-    insert into donor (name) values ('North');
-    insert into donor_grant (donor_id, name, starts_on, ends_on, locations, overhead_percent)
-    values (1, 'Winter', '2026-10-01', '2027-03-31', array['azraq'], 7),
-      (1, 'Camps', '2026-01-01', '2027-12-31', array['azraq'], 10);
-    insert into budget_line (grant_id, category, budget) values (1, 'water', 600), (2, 'water', 5000);
-    insert into expense (spent_on, location, category, amount, description, entered_by,
-      voucher, voucher_key, refunded, voided_by)
-    select '2026-12-15', 'azraq', 'water', 100, 'Trucking', 1, voucher, key, refunded, voider::bigint
-    from (values {expenses}) stored (voucher, key, refunded, voider);
-    insert into share (expense_id, grant_id, budget_line_id, amount, status)
-    select id, 1, 1, amount, 'proposed' from expense where voided_by is null
-    """
-
-  with_upgraded_server(steps_with_old_keys, rows, () => {
-    scene(Office {
-      program: add_person("program"),
-      finance: add_person("finance"),
-      director: add_person("director"),
-      north: account_of_donor(1, "North"),
-    })
-  })
+  for index, char in digits { expect key("{char}") == "{index % 10}" }
 }
 
-pub const old_twins: Sql = "('PV-17', 'pv-17', 0, null), ('PV-١٧', 'pv-١٧', 0, null)"
+test "any other difference between vouchers counts" {
+  different: List<Text> = [
+    "PV-17",
+    "PV17",
+    "PV-017",
+    "PV -17",
+    "PV--17",
+    "PV_17",
+    "PV-¹⁷",
+    "PV-⑰",
+    "ＰＶ-17",
+    "\u{420}V-17",
+    "PV\u{2016}17",
+    "PV\u{2043}17",
+    "PV\u{ff0d}17",
+    "PV\u{640}17",
+  ]
+  expect Set.of(different.map(voucher => key(voucher))).size == different.size
+}
+
+// ## Vouchers that were stored when they were compared as names are
 
 test "two stored vouchers that now match are both claimed, and a new entry answers to both" {
   with_old_vouchers(old_twins, team => {
@@ -320,5 +315,26 @@ test "a disallowance of one stored voucher doesn't touch another that now matche
     expect team.north.disallow(made, 1).status() == 200 and team.void(rejected).status() == 200
     expect shares_in(team.propose_again(other)) == "100.000 proposed on {winter}"
     expect team.due(team.make_claim(winter)) == "107.000"
+  })
+}
+
+test "a new entry takes on the disallowances of all the stored vouchers that it matches" {
+  with_old_vouchers(old_twins, team => {
+    expect team.divide(2, [(camps, 100)]).status() == 200
+    for made in [team.make_claim(winter), team.make_claim(camps)] {
+      expect team.north.disallow(made, 1).status() == 200
+    }
+
+    _ = (team.void(1), team.void(2))
+    expect team.enter(trucking("PV\u{2212}۱۷")).json_at("unfunded") == "1000.000"
+  })
+}
+
+test "the upgrade reaches every stored voucher, even past one that's invisible" {
+  var stored: Sql = "('\u{200f}', '\u{200f}', 0, null)"
+  for _ in 0..2 * keys_per_statement { stored = "{stored}, ('PV-١', 'pv-١', 0, 1)" }
+  with_old_vouchers("{stored}, ('PV-٢', 'pv-٢', 0, null)", team => {
+    expect team.finance.get("/expenses/1").text_at("voucher") == "\u{200f}"
+    expect is_conflict(team.enter(trucking("PV-2")), "voucher_taken")
   })
 }
