@@ -1,9 +1,11 @@
 // What has to hold of every route that writes.
 import json
 import sql
-import server/scenarios { Reply, TestClient, kill, move_clock, served_routes, start, wait }
+import server/scenarios {
+  Reply, TestClient, anonymous, kill, move_clock, served_routes, start, wait,
+}
 import server/test_db
-import ./office { Terms, admin, is_conflict, trucking, winter, with_winter_and_camps }
+import ./office { Terms, add_person, admin, is_conflict, trucking, winter, with_winter_and_camps }
 
 with scenarios
 
@@ -92,6 +94,39 @@ test "every write is done once, however late it's repeated" (delay: Hours, resta
       expect (again.status(), again.body) == (first.status(), first.body)
       expect is_conflict(different, "key_reused")
       expect stored() == before
+    }
+  })
+}
+
+// The same request, each time with something more that its route doesn't read.
+fn Write.with_extras(self) -> List<Write> {
+  queries = ["amount=100", "through=2026-11-30", "id=1", "x", "=", "&", "?", "%20"]
+  bodies: List<Text> = if @body.is_empty() {
+    [`{"amount":100}`, `{"amount":null}`, `{"":{}}`, `{}{}`, "[]", "null", `""`, "amount=100", " "]
+  } else {
+    with_field = if @body == `{}` { `{"extra":1` } else { `{"extra":1,` }
+    [with_field + @body[1..], @body + `{"amount":100}`]
+  }
+
+  queries.map(query => Write { ..self, route: "{@route}?{query}" })
+    + bodies.map(body => Write { ..self, body })
+}
+
+test "every write refuses a query or a body that it doesn't read, and changes nothing" {
+  with_every_write(writes => {
+    director = add_person("director")
+    for index, unkeyed in writes {
+      (request, before) = (unkeyed.with_key("write {index}"), stored())
+      for wrong in request.with_extras() {
+        sent = "{wrong.method} {wrong.route} {wrong.body}"
+        statuses = [anonymous(), director, wrong.caller].map(
+          caller => Write { ..wrong, caller }.send().status()
+        )
+        expect "{sent}: {statuses}" == "{sent}: [401, 403, 400]"
+      }
+
+      expect stored() == before
+      expect request.send().status() < 300  // The refusals haven't used up its key.
     }
   })
 }
