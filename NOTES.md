@@ -21,6 +21,7 @@ None.
 15. A refund changes no other expense, and one that's refused changes nothing.
 16. A write that's repeated with its `Idempotency-Key` is done once, however much later, except that a token is always new.
 17. A new entry can't get round a voucher's expense or its disallowances by invisible characters, another script's digits or a dash that counts as a hyphen, however old that expense is. Expenses that were stored with different vouchers before this rule stay separate costs from each other, in rules 10 and 11 too.
+18. A write that's sent a query or a body that it doesn't read changes nothing.
 
 ## Other rules
 - A token that's revoked or replaced stops working at once, even for a request that it had already begun to send.

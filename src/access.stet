@@ -12,6 +12,7 @@ import server/owned
 import server/row_ids
 import server/tables
 import server/verbs
+import ./fields
 
 // ## Callers
 
@@ -95,13 +96,15 @@ pub VoidExpenses is Job { roles = [:program, :finance] }
 pub type ReadReports {}
 pub ReadReports is Job { roles = [:finance, :director] }
 
+pub data Asked { request: http.Request }
+
 // A handler's first parameter: someone whose role may do the job J. Anyone else gets 403.
 pub check May<J: Job> { pub readonly account_id: Int, pub readonly role: Role }
 
 pub May<J: Job> is verbs.Caller<Bearer> {
   checks = Role.all.filter(role => not J.roles.has(role)).map(role => role.name)
 
-  fn admit(take by: SignedIn<Bearer>, _given: (), edit tx: Tx) -> May<J> {
+  fn admit(take by: SignedIn<Bearer>, asked: Asked, edit tx: Tx) -> May<J> {
     // A route only reaches the tables by a `May`, so no write reads them while another is running.
     claim if succeeds { Tx.lock returned _ }
 
@@ -113,6 +116,9 @@ pub May<J: Job> is verbs.Caller<Bearer> {
     if not J.roles.has(role) { fail error.forbidden("Your role may not do that.") }
     take_turn(edit tx)
     by.id.check_token(edit tx)
+
+    // This is here so that it covers every write, and comes after a 401 or a 403.
+    if asked.request.may_write() { fields.check_no_query(asked.request) }
     May<J> { account_id: by.id.account_id, role }
   }
 }

@@ -9,7 +9,7 @@ import server/row
 import server/verbs { Verbs }
 import ./access { Bearer, ManageAccounts, May, Role }
 import ./donors
-import ./fields { Name, Paging }
+import ./fields { Name, NoBody, Paging }
 
 pub fn add_routes(edit router: http.Router<Bearer>) {
   router.change("POST /accounts", add_account)
@@ -43,13 +43,13 @@ fn list_accounts(admin: May<ManageAccounts>, paging: Paging) -> Page<Account> {
 }
 
 // The account's last token stops working.
-fn replace_token(admin: May<ManageAccounts>, edit tx: Tx, id: Int) -> http.Response {
+fn replace_token(admin: May<ManageAccounts>, edit tx: Tx, id: Int, _: NoBody) -> http.Response {
   token = auth.new_token()
   tx.must_change("update {access.accounts(admin)} set token_hash = {token.hash} where id = {id}")
   http.json_with_token(201, "token", token)
 }
 
 // For someone who has left. Their account stays, since the books name it.
-fn revoke_token(admin: May<ManageAccounts>, edit tx: Tx, id: Int) {
+fn revoke_token(admin: May<ManageAccounts>, edit tx: Tx, id: Int, _: NoBody) {
   tx.must_change("update {access.accounts(admin)} set token_hash = null where id = {id}")
 }

@@ -10,7 +10,7 @@ import ./access { Bearer, DecideClaims, DonorsView, Job, ManageMoney, May }
 import ./claims { Line }
 import ./credits { Credit, Kind }
 import ./expenses
-import ./fields { Remark }
+import ./fields { NoBody, Remark }
 import ./money { Price }
 import ./shares
 import ./standing { Reduction, Refusal, Standing }
@@ -21,7 +21,7 @@ pub fn add_routes(edit router: http.Router<Bearer>) {
   router.change("POST /claims/:id/lines/:number/withdraw", withdraw)
 }
 
-fn accept(donor: May<DecideClaims>, edit tx: Tx, id: Int, number: Int) -> Line {
+fn accept(donor: May<DecideClaims>, edit tx: Tx, id: Int, number: Int, _: NoBody) -> Line {
   view = donor.donors_view()
   line = find_line(edit tx, view, id, number)
   accepted = line.standing.value.accepted() catch refusal { fail explain(refusal) }

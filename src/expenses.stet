@@ -13,7 +13,7 @@ import ./access { Bearer, Books, EnterExpenses, Expenses, May, ReadBooks, VoidEx
 import ./balances { ExpenseBalance }
 import ./calendar
 import ./eligibility { Cost }
-import ./fields { Code, Paging, Remark }
+import ./fields { Code, NoBody, Paging, Remark }
 import ./money { Amount, Price }
 import ./shares { Share }
 import ./vouchers { Voucher }
@@ -123,7 +123,7 @@ fn enter_expense(staff: May<EnterExpenses>, edit tx: Tx, new: NewExpense) -> Cre
 }
 
 // For one that was entered by mistake. It stays in the books, with nothing left to fund.
-fn void_expense(caller: May<VoidExpenses>, edit tx: Tx, id: Int) -> ExpenseView {
+fn void_expense(caller: May<VoidExpenses>, edit tx: Tx, id: Int, _: NoBody) -> ExpenseView {
   books = caller.books()
   expense = find(edit tx, books, id)
   has_credit = shares.of_expense(edit tx, books, expense)

@@ -1,5 +1,8 @@
 // The kinds of input that several routes take.
+import error
+import json
 import unicode
+import server/http
 import server/owned
 
 pub type Name = Text
@@ -23,3 +26,29 @@ fn is_code(text: Str) -> Bool {
 
 // A list's `after` and `limit`, from the query string.
 pub type Paging = owned.Wanted<200>
+
+// No write reads its query string, so this fails with 400 if there's anything in it.
+pub fn check_no_query(request: http.Request) {
+  (_, query) = request.target().cut('?')
+  error.check(query is none or query == "", "A write takes nothing in its query string.")
+}
+
+// The input of a write that takes no body. Without it, the library would ignore one.
+pub type NoBody {}
+
+data EmptyObject is json.Json {}
+
+pub NoBody is http.Input {
+  source = :body
+
+  fn read(request: http.Request, _name: Str) -> NoBody {
+    bytes = request.any_sent().body()
+    if not bytes.is_empty() {
+      _ = json.decode_strict<EmptyObject>(bytes) catch _ {
+        fail error.bad_request("This request takes no body.")
+      }
+    }
+
+    NoBody {}
+  }
+}

@@ -8,6 +8,7 @@ import ./access { Bearer, ManageMoney, May }
 import ./division { Part, Refusal }
 import ./eligibility { Source }
 import ./expenses { ExpenseView }
+import ./fields { NoBody }
 import ./money { Price }
 import ./shares
 
@@ -17,7 +18,7 @@ pub fn add_routes(edit router: http.Router<Bearer>) {
 }
 
 // For when a grant has been added, or money has come free.
-fn propose_again(finance: May<ManageMoney>, edit tx: Tx, id: Int) -> ExpenseView {
+fn propose_again(finance: May<ManageMoney>, edit tx: Tx, id: Int, _: NoBody) -> ExpenseView {
   books = finance.books()
   expense = expenses.find(edit tx, books, id)
   unclaimed = shares.drop_proposals(edit tx, books, expense)

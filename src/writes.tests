@@ -5,7 +5,7 @@ import server/scenarios {
   Reply, TestClient, anonymous, kill, move_clock, served_routes, start, wait,
 }
 import server/test_db
-import ./office { Terms, add_person, admin, is_conflict, trucking, winter, with_winter_and_camps }
+import ./office { Office, Terms, admin, is_conflict, trucking, winter, with_winter_and_camps }
 
 with scenarios
 
@@ -25,7 +25,7 @@ fn Write.with_key(self, key: Str) -> Write {
 }
 
 // The scene gets one write for each route, to send in order.
-fn with_every_write(scene: fn([Write])) {
+fn with_every_write(scene: fn(Office, [Write])) {
   with_winter_and_camps(team => {
     _ = team.enter(trucking("PV-17"))
     made = team.make_claim(winter)
@@ -51,7 +51,7 @@ fn with_every_write(scene: fn([Write])) {
     served = served_routes().filter(((method, _)) => method != "GET")
     expect served.map(((method, route)) => "{method} {route}").sorted()
       == writes.map(listed => "{listed.method} {listed.route}").sorted()
-    scene(writes)
+    scene(team, writes)
   })
 }
 
@@ -67,7 +67,7 @@ type Hours = Int where 0 <= it <= 1_000_000
 
 test "every write is done once, however late it's repeated" (delay: Hours, restarts: Bool) {
   set_time_limit(5m)
-  with_every_write(writes => {
+  with_every_write((_, writes) => {
     for index, unkeyed in writes {
       request = unkeyed.with_key("write {index}")
       first = request.send()
@@ -113,13 +113,12 @@ fn Write.with_extras(self) -> List<Write> {
 }
 
 test "every write refuses a query or a body that it doesn't read, and changes nothing" {
-  with_every_write(writes => {
-    director = add_person("director")
+  with_every_write((team, writes) => {
     for index, unkeyed in writes {
       (request, before) = (unkeyed.with_key("write {index}"), stored())
       for wrong in request.with_extras() {
         sent = "{wrong.method} {wrong.route} {wrong.body}"
-        statuses = [anonymous(), director, wrong.caller].map(
+        statuses = [anonymous(), team.director, wrong.caller].map(
           caller => Write { ..wrong, caller }.send().status()
         )
         expect "{sent}: {statuses}" == "{sent}: [401, 403, 400]"
