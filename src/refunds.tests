@@ -1,7 +1,8 @@
 import tasks
 import server/scenarios
 import ./office {
-  Office, Receipt, camps, is_conflict, shares_in, shown, trucking, winter, with_winter_and_camps,
+  Office, Receipt, camps, is_conflict, shares_in, shown, trucking, winter, with_old_vouchers,
+  with_winter_and_camps,
 }
 
 with scenarios
@@ -128,6 +129,40 @@ test "an expense that's refunded in full keeps its voucher, until finance voids 
     expect again.json_at("refunded") == "0.000"
     expect shares_in(again) == "600.000 proposed on 1, 400.000 proposed on 2"
   })
+}
+
+test "an expense that's entered again shows its voucher's latest refund" {
+  with_trucking(team => {
+    expect team.refund(1, 400).json_at("refunded_before") == "0.000"
+    expect team.void(1).status() == 200
+
+    second = team.enter(trucking("PV-17"))
+    expect shown(second, "refunded refunded_before") == "0.000 400.000"
+    expect shares_in(second) == "600.000 proposed on {winter}, 400.000 proposed on {camps}"
+    expect team.director.get("/expenses").json_at("items.1.refunded_before") == "400.000"
+
+    expect team.void(2).status() == 200
+    expect team.enter(trucking("PV-17")).json_at("refunded_before") == "400.000"
+    expect team.refund(3, 300).status() == 200 and team.void(3).status() == 200
+    expect team.enter(trucking("PV-17")).json_at("refunded_before") == "300.000"
+    expect team.finance.get("/expenses/1").json_at("refunded_before") == "0.000"
+
+    made = team.make_claim(winter)
+    for sent in [team.north.client.get("/claims/{made}/lines"), team.north.accept(made, 1)] {
+      expect sent.status() == 200 and not sent.contains("refunded")
+    }
+  })
+}
+
+test "a stored refund is shown on a new entry that matches it, but not on a separate old cost" {
+  with_old_vouchers(
+    "('PV-١٧', 'pv-١٧', 40, 1), ('pv-١٧', 'pv-١٧', 30, 1), ('PV-17', 'pv-17', 0, null)",
+    team => {
+      expect team.finance.get("/expenses/2").json_at("refunded_before") == "40.000"
+      expect team.void(3).json_at("refunded_before") == "0.000"
+      expect team.enter(trucking("PV-17")).json_at("refunded_before") == "30.000"
+    },
+  )
 }
 
 test "a refund needs finance, an expense, and an amount that an expense could have" {
