@@ -366,6 +366,7 @@ test "the server agrees with the model through a long run that meets every answe
       if step % 200 == 0 { _ = trial.act(:next_day) }
     }
 
+    expect positions(trial.model.expenses.size).any(i => trial.model.refunded_before(i) > 0)
     expect to_refunds.keys().sorted() == ["200", "409 already_void", "409 claimed", "409 over_cost"]
     expect answers.keys().sorted() == [
       "200",

@@ -89,6 +89,15 @@ pub fn Model.refunded(self, expense: Int) -> Int {
   @refunds.filter(refund => refund.expense == expense).sum(refund => refund.amount)
 }
 
+pub fn Model.refunded_before(self, expense: Int) -> Int {
+  var latest = 0
+  for earlier in 0..expense {
+    if @is_same_cost(earlier, expense) and @refunded(earlier) > 0 { latest = @refunded(earlier) }
+  }
+
+  latest
+}
+
 pub fn Model.unfunded(self, expense: Int) -> Int {
   if @voided.has(expense) {
     0

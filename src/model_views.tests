@@ -29,6 +29,7 @@ fn fils_at(reply: Reply, path: Str) -> Int {
 
 pub fn expect_same_expenses(books: Model, team: Office) {
   all = positions(books.expenses.size)
+  page = team.director.get("/expenses?limit=200")
   for expense in all {
     shown = team.finance.get("/expenses/{expense + 1}")
     shares = books.shares.filter(s => s.expense == expense)
@@ -39,6 +40,8 @@ pub fn expect_same_expenses(books: Model, team: Office) {
     expect shown.json_at("voucher") == json.encode(voucher)
     expect fils_at(shown, "amount") == books.expenses[expense].amount
     expect fils_at(shown, "refunded") == books.refunded(expense)
+    expect fils_at(shown, "refunded_before") == books.refunded_before(expense)
+    expect fils_at(page, "items.{expense}.refunded_before") == books.refunded_before(expense)
     expect fils_at(shown, "claimed")
       == books.live(s => s.expense == expense and s.stage != :proposed)
     expect fils_at(shown, "proposed") == proposed_of(books, expense)
