@@ -41,6 +41,7 @@ None.
 - A new grant, or money that comes free, doesn't move other expenses' proposals or fund them by itself. Finance asks for a new proposal.
 - An expense can't be edited, though it may be refunded. One that's wrong is voided and entered again, which is refused while any of its lines has live cost.
 - A void expense still shows what was refunded of it, but neither its amount nor its refunds count as spent.
+- `refunded_before` stays as it is when finance records the refund again. It doesn't pass between two old expenses that are separate costs by rule 17.
 - An amendment is refused if it would exclude, or leave no budget for, a cost that's proposed or live on a claim. A new overhead rate applies only to later claims.
 - The report on lapsing money leaves out a grant that has ended or is fully claimed. What's still proposed on one that has ended is in the report on unclaimed spending.
 

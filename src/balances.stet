@@ -10,6 +10,7 @@ import server/row_ids { Id }
 import ./access { Books, BudgetLines }
 import ./expenses { Expense }
 import ./money { Amount }
+import ./vouchers
 
 pub data LineBalance is Json, Row {
   id: Id<BudgetLines>,
@@ -42,6 +43,7 @@ pub fn of_grant(edit tx: Tx, books: Books, grant_id: Int) -> List<LineBalance> {
 
 pub data ExpenseBalance is Json, Row {
   expense: format.Flat<Expense>,
+  refunded_before: Amount,  // Of the latest earlier expense with its voucher that has a refund.
   claimed: Amount,
   proposed: Amount,
   unfunded: Amount,
@@ -50,7 +52,11 @@ pub data ExpenseBalance is Json, Row {
 pub fn of_expenses(books: Books) -> sql.Rows<ExpenseBalance> {
   """
     select expense.*, claimed, proposed,
-      case when voided_by is null then amount - refunded - claimed - proposed else 0 end as unfunded
+      case when voided_by is null then amount - refunded - claimed - proposed else 0 end as unfunded,
+      (select coalesce((array_agg(other.refunded order by other.id desc))[1], 0)
+        from {books.expenses()} other
+        where {vouchers.is_shared_with_other} and other.id < expense.id and other.refunded > 0
+      ) as refunded_before
     from {books.expenses()}, lateral (
       select {proposed} as proposed, {as_claimed} - {credited} as claimed
       from {books.shares()} where share.expense_id = expense.id) totals

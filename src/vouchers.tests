@@ -27,7 +27,8 @@ test "any number of expenses may have no voucher" {
         == "\{\"id\":{id},"
           + `"spent_on":"2026-12-15","location":"azraq","category":"water",`
           + `"amount":1000.000,"refunded":0.000,"description":"Water trucking","voucher":null,`
-          + `"entered_by":2,"claimed":0.000,"proposed":0.000,"unfunded":1000.000,"shares":[]}`
+          + `"entered_by":2,"refunded_before":0.000,`
+          + `"claimed":0.000,"proposed":0.000,"unfunded":1000.000,"shares":[]}`
     }
 
     with_null = json.encode(trucking("PV-17")).replace(`"PV-17"`, "null")
