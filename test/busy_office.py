@@ -108,10 +108,12 @@ def claims_at_once(program, finance):
 
 
 def vouchers_at_once(program):
+    """Each voucher is sent eight times, with a different dash in each."""
     for number in range(20):
-        receipt = {"spent_on": "2020-06-01", "location": "azraq", "category": "soap", "amount": 1,
-                   "description": "Soap", "voucher": f"PV-{number}".ljust(64, "م")}
-        statuses = at_once(8, lambda i: send(program, "POST", "/expenses", receipt, i)[0])
+        receipts = [{"spent_on": "2020-06-01", "location": "azraq", "category": "soap", "amount": 1,
+                     "description": "Soap", "voucher": f"PV{dash}{number}".ljust(64, "م")}
+                    for dash in "-\u2010\u2011\u2012\u2013\u2014\u2015\u2212"]
+        statuses = at_once(8, lambda i: send(program, "POST", "/expenses", receipts[i], i)[0])
         assert sorted(statuses) == [201] + 7 * [409], statuses
 
 
