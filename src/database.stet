@@ -672,5 +672,11 @@ pub Migrations is db.Schema {
             and rejected.cost_disallowed > 0)
         """,
     ),
+    // With no statistics for `remade_key`, a page of a large table's expenses takes 100 times as
+    // long. Statistics for an empty table would only mislead Postgres.
+    db.step(
+      "analyze_remade_key",
+      "do $$ begin if exists (select from expense) then analyze expense; end if; end $$",
+    ),
   ]
 }
